@@ -1,0 +1,41 @@
+# Notes
+
+## Open questions about the spec
+- **Should a group of one get a curve?** The spec asks for separate curves and for no names. If one specialist reports, the specialists' curve is that person's report, and the speaker can usually guess whose. So while either group has exactly one person, the speaker gets only the whole audience's curve and totals. `smallest_group` in share/findings.stet sets this.
+- **Can a talk be closed with fewer than five reports?** Here it can, and the speaker sees no curves. They can reopen it to collect more.
+- **Who belongs to the institute?** Here anyone who confirms an email address can join. A speaker with four spare accounts could pad a talk and work out the one real report, so an institute that worries about this should admit people by invitation (share/joining.stet).
+
+## Rules that must always hold
+A *speaker* is whoever added a talk, and everyone else who is signed in is a *listener* to it. A *visitor*, who isn't signed in, sees no talk. *Staff* and *admins* look after accounts, and to a talk they're listeners like anyone else.
+
+Talks
+- Only its speaker can change, open, close or delete a talk, and nobody can add one in someone else's name.
+- Only its speaker sees a draft.
+- A talk's outline doesn't change while it has reports.
+- A talk that was closed with at least five reports never reopens, so nobody can compare the curves before and after one more person reports.
+- Deleting a talk deletes its reports.
+
+Reports
+- A listener has at most one report on a talk, and only they can send, change or withdraw it.
+- Reports only change while the talk is open.
+- A speaker can't report on their own talk.
+- Every stretch lies within the talk.
+- A listener's touching or overlapping stretches are joined, and no minute is gained or lost by that.
+- Only its listener sees a report, or learns that they sent one.
+
+Findings
+- Only the speaker sees the curves, and only after closing the talk with at least five reports. Until then they see just how many reports there are.
+- The curves and the ranking name nobody.
+- The whole of a stretch is charged to the section where it began.
+- Sections are ranked by the total minutes missed by those who got lost there.
+
+## Other rules that a user would notice
+- Time is counted in whole minutes. A talk has 1 to 40 sections, of 1 to 60 minutes each, and lasts at most 180.
+- A talk's date is only a label. Reports are taken from when the speaker opens the talk until they close it.
+- Everyone who is signed in sees the open talks. A closed one is listed only for its speaker and those who reported, though its link still works.
+- A report with no stretches says "I followed all of it", and counts toward the five.
+- A listener can give each stretch a reason, from a fixed list, since free text would give its author away. A joined stretch keeps a reason that was given where it begins.
+- A section brings someone back if the first minute that they followed again is in it, even if they got lost in that same section. A stretch that runs to the end credits no section.
+- Someone who gets lost twice in one section counts there as one listener, with the minutes of both stretches. The same goes for coming back.
+- Sections that cost the same share a rank, and are listed in the talk's order.
+- If the outline changes while a listener is marking it, their report is refused until they've seen the new one.
