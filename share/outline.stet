@@ -1,0 +1,25 @@
+// A talk as its speaker lists it. Time is counted in whole minutes from the start, so minute 0 is
+// the first.
+import time
+
+pub const max_sections = 40
+pub const max_talk_minutes = 180
+
+// A form shows the message that follows each `where`.
+pub type Title = Text
+  where not it.is_blank() and it.char_count() <= 160, "Enter a title of up to 160 characters."
+
+pub type SectionMinutes = Int where 1 <= it <= 60, "Enter 1 to 60."
+
+// The id only tells the editor's rows apart. Everywhere else a section is known by its position.
+pub data Section { key id: Int, title: Title, minutes: SectionMinutes }
+
+pub type Sections = List<Section>
+  where 1 <= it.size <= max_sections, "List from 1 to 40 sections.",
+    length_of(it) <= max_talk_minutes, "A talk can last up to 180 minutes."
+
+pub data Outline { title: Title, date: time.Date, sections: Sections }
+
+pub fn length_of(sections: [Section]) -> Int { sections.sum(section => Int(section.minutes)) }
+
+pub fn Outline.length(self) -> Int { length_of(@sections) }

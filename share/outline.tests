@@ -1,0 +1,26 @@
+// A talk of 20 minutes, whose sections begin at minutes 0, 4, 10 and 18.
+pub fn sample_outline(title: Title = "Anyons") -> Outline {
+  Outline {
+    title,
+    date: time.Date.parse("2027-03-01") else panic("that's a date"),
+    sections: [
+      Section { id: 1, title: "Motivation", minutes: 4 },
+      Section { id: 2, title: "Braiding", minutes: 6 },
+      Section { id: 3, title: "Results", minutes: 8 },
+      Section { id: 4, title: "Outlook", minutes: 2 },
+    ],
+  }
+}
+
+fn equal_sections(count: Size, minutes: SectionMinutes) -> List<Section> {
+  List.filled_by(count, id => Section { id, title: "Part", minutes })
+}
+
+expect sample_outline().length() == 20
+
+test "a talk has 1 to 40 sections, and lasts up to three hours" {
+  expect Sections.of(equal_sections(each(1, 40), 1)) is not none
+  expect Sections.of(equal_sections(each(0, 41), 1)) is none
+  expect Sections.of(equal_sections(3, 60)) is not none
+  expect Sections.of(equal_sections(3, 60) + equal_sections(1, 1)) is none
+}
