@@ -23,3 +23,25 @@ pub data Outline { title: Title, date: time.Date, sections: Sections }
 pub fn length_of(sections: [Section]) -> Int { sections.sum(section => Int(section.minutes)) }
 
 pub fn Outline.length(self) -> Int { length_of(@sections) }
+
+// The minute at which a section begins.
+pub fn start_of(sections: [Section], position: Size) -> Int { length_of(sections[..position]) }
+
+// The position of the section that a minute falls in, or none if the talk is over by then.
+pub fn section_at(sections: [Section], minute: Size) -> Size? {
+  claim if result is some(found) {
+    found < sections.size and start_of(sections, found) <= minute < start_of(sections, found + 1)
+  } else {
+    minute >= length_of(sections)
+  }
+
+  var end = 0
+  for position, section in sections {
+    invariant end == length_of(sections[..position]) and end <= minute
+
+    end += section.minutes
+    if minute < end { return position }
+  }
+
+  none
+}

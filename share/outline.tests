@@ -24,3 +24,11 @@ test "a talk has 1 to 40 sections, and lasts up to three hours" {
   expect Sections.of(equal_sections(3, 60)) is not none
   expect Sections.of(equal_sections(3, 60) + equal_sections(1, 1)) is none
 }
+
+test "a section has the minute that it starts with, and not the one that it ends at" {
+  sections = sample_outline().sections
+  expect [0, 1, 2, 3, 4].map(position => start_of(sections, position)) == [0, 4, 10, 18, 20]
+  expect [0, 3, 4, 9, 10, 19].filter_map(minute => section_at(sections, minute))
+    == [0, 0, 1, 1, 2, 3]
+  expect section_at(sections, 20) is none
+}

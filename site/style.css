@@ -15,3 +15,17 @@ h1, h2, h3 { overflow-wrap: anywhere }
 .sign-in-again > .row { order: -1 }
 .sign-in-again::backdrop { background: var(--background) }
 fieldset[name=code] { display: contents }
+
+.section-number {
+  display: inline-grid;
+  place-items: center;
+  flex: none;
+  width: 1.6rem;
+  height: 1.6rem;
+  border-radius: 50%;
+  background: var(--secondary);
+  color: var(--foreground);
+  font-size: .75rem;
+  font-weight: 600;
+}
+.sections > li > div { flex: 1; min-width: 0; overflow-wrap: anywhere }

@@ -1,6 +1,8 @@
+import test_tabs { css }
+import time
 import server/scenarios { anonymous, kill, start }
 import ../share/outline { sample_outline }
-import ./account { joined }
+import ./account { joined, signed_in }
 import ./main { play }
 
 with scenarios
@@ -12,11 +14,46 @@ test "a talk is added once, even if it's sent again after the server is killed" 
     kill()
     start([])
     expect same_call.send(Server.talks.create(sample_outline())) == id
+    expect signed_in("ann").send(Server.talks.mine()).size == 1
   })
 }
 
 test "a visitor can't add a talk" {
   play(() => {
     expect anonymous().send(Server.talks.create(sample_outline())) fails e and e.kind is :signed_out
+  })
+}
+
+test "a draft looks to everyone else like a talk that doesn't exist" {
+  play(() => {
+    id = joined("ann").send(Server.talks.create(sample_outline()))
+    for other in [joined("bo"), signed_in("admin")] {
+      expect other.send(Server.talks.get(id)) fails e and e.kind is :not_found
+      expect other.send(Server.talks.mine()).is_empty()
+    }
+  })
+}
+
+test "a speaker's talks are listed by date, and each shows when its sections run" with test_tabs {
+  play(() => {
+    ann = joined("ann")
+    tab = ann.open_tab("/")
+    expect tab.has_text(css("#mine"), "Giving a practice talk?")
+
+    long_ago = time.Date.parse("1999-12-31") else never
+    _ = ann.send(Server.talks.create(sample_outline("Anyons")))
+    _ = ann.send(Server.talks.create(Outline { ..sample_outline("Bosons"), date: long_ago }))
+    _ = ann.send(Server.talks.create(sample_outline("Quarks")))
+    tab.reload()
+    expect tab.texts(css("#mine h3")) == ["Quarks", "Anyons", "Bosons"]
+
+    tab.click("Bosons")
+    expect tab.is_visible("ann · Dec 31, 1999 · 20 min")
+    expect tab.texts(css(".sections li")) == [
+      "1 Motivation 0–4 min",
+      "2 Braiding 4–10 min",
+      "3 Results 10–18 min",
+      "4 Outlook 18–20 min",
+    ]
   })
 }

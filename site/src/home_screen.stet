@@ -1,7 +1,40 @@
-// The first screen.
+// The first screen, which lists the talks that concern this person.
+import ../../src/talks { Talk }
 import ./layout { Shell }
+import ./talk_parts { byline }
 
 view HomeScreen() at "/" in Shell {
+  live mine = await Server.talks.mine()
+
   <title>"Talks"</title>
-  <h1>"Talks"</h1>
+  <header><h1>"Talks"</h1></header>
+  <section id="mine">
+    <h2>"Your talks"</h2>
+    <TalkCards talks={@mine}>
+      "Giving a practice talk? List its sections, and find out where people lose the thread."
+    </TalkCards>
+  </section>
+}
+
+// `children` is what to say if there are no talks.
+view TalkCards(talks: [Talk], children: view()) {
+  if talks.is_empty() {
+    <p class="empty">children()</p>
+  } else {
+    <ul class="talk-cards">
+      for talk in talks { <TalkCard talk={talk}/> }
+    </ul>
+  }
+}
+
+view TalkCard(talk: Talk) {
+  <li class="card">
+    <h3><a href="/talks/{talk.id}">{talk.outline.title}</a></h3>
+    <p class="muted">{byline(talk)}</p>
+    <div class="strip" aria-hidden="true">
+      for position, section in talk.outline.sections key position {
+        <span style.flex-grow="{section.minutes}"></span>
+      }
+    </div>
+  </li>
 }

@@ -1,0 +1,19 @@
+.talk-cards {
+  display: grid;
+  grid-template-columns: repeat(auto-fill, minmax(min(19rem, 100%), 1fr));
+  gap: 1rem;
+  padding: 0;
+  list-style: none;
+}
+
+/* The title's link covers the whole card. */
+.card { position: relative; display: flex; flex-direction: column; gap: .4rem; margin: 0 }
+.card:hover { border-color: var(--ring) }
+.card a { color: inherit; text-decoration: none }
+.card a::after { content: ""; position: absolute; inset: 0 }
+.card h3 { font-size: 1.2rem; line-height: 1.3 }
+.card p { font-size: .875rem }
+
+/* The talk's sections, drawn to scale. */
+.strip { display: flex; gap: 2px; margin-top: auto; padding-block: .6rem .4rem }
+.strip span { height: 6px; border-radius: 2px; background: color-mix(in srgb, var(--ring) 35%, transparent) }
