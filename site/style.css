@@ -29,3 +29,4 @@ fieldset[name=code] { display: contents }
   font-weight: 600;
 }
 .sections > li > div { flex: 1; min-width: 0; overflow-wrap: anywhere }
+.outline-form { max-width: 46rem }

@@ -1,4 +1,5 @@
 // Listing talks, and what a speaker does with their own.
+import calls { Edit }
 import server/backend { Tx, User }
 import ../share/outline { Outline }
 import ./access
@@ -36,4 +37,15 @@ export mutation create(user: User, edit db: State, edit tx: Tx, outline: Outline
   id = tx.new_id()
   db.talks.insert(id, state.Talk { speaker_id: user.id, outline })
   id
+}
+
+export mutation update(user: User, edit db: State, id: Text, change: Edit<Outline>) -> Outline {
+  var talk = access.own_talk(db, user, id)
+  talk.outline = change.over(talk.outline)
+  db.talks.put(id, talk)
+  talk.outline
+}
+
+export query outline_to_edit(user: User, db: State, id: Text) -> Outline {
+  access.own_talk(db, user, id).outline
 }

@@ -1,4 +1,5 @@
 // The first screen, which lists the talks that concern this person.
+import icons { Icon }
 import ../../src/talks { Talk }
 import ./layout { Shell }
 import ./talk_parts { byline }
@@ -7,7 +8,10 @@ view HomeScreen() at "/" in Shell {
   live mine = await Server.talks.mine()
 
   <title>"Talks"</title>
-  <header><h1>"Talks"</h1></header>
+  <header>
+    <h1>"Talks"</h1>
+    <a class="button primary" href="/new"><Icon name={icons.plus}/>"New talk"</a>
+  </header>
   <section id="mine">
     <h2>"Your talks"</h2>
     <TalkCards talks={@mine}>

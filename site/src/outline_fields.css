@@ -1,0 +1,19 @@
+.heading-fields { display: grid; grid-template-columns: 1fr 11rem; gap: 1rem }
+fieldset { display: grid; gap: .75rem; min-width: 0 }
+
+.section-fields {
+  flex: 1;
+  display: grid;
+  grid-template-columns: auto minmax(0, 1fr) 5.5rem auto;
+  align-items: baseline;
+  gap: .5rem;
+  min-width: 0;
+}
+.section-fields input { width: 100%; min-width: 0 }
+.section-fields button { align-self: start }
+
+@media (max-width: 40rem) {
+  .heading-fields { grid-template-columns: 1fr }
+  .section-fields { grid-template-columns: minmax(0, 1fr) 4.75rem auto; gap: .25rem }
+  .section-fields > :global(.section-number) { display: none }
+}

@@ -1,0 +1,116 @@
+// The fields of a talk's outline, for a new talk or a saved one.
+import editing { Draft }
+import icons { Icon }
+import extra/sortable { Sortable }
+import ../../share/outline { Outline, Section, max_sections }
+import ./layout { Field }
+import ./talk_parts { SectionNumber }
+
+const usual_minutes = 5
+
+pub fn add_section(edit outline: Draft<Outline>, id: Int) {
+  edit section = outline.sections.add()
+  section.id.set(id)
+  section.minutes.set(usual_minutes)
+}
+
+fn id_of(section: Draft<Section>) -> Int { section.id.value() else panic("every row has an id") }
+
+pub view OutlineFields(edit outline: Draft<Outline>) {
+  live ids = @outline.sections.map(section => id_of(section))
+  live total = @outline.sections.sum(section => Int(section.minutes.value() else 0))
+  live is_full = @ids.size >= max_sections
+
+  fn position_of(id: Int) -> Size { @ids.find(id) else panic("only listed rows are drawn") }
+
+  fn add_row() {
+    if @is_full { return }
+    id = Random.below(1 << 50)
+    add_section(edit @outline, id)
+    Window.focus("section-{id}")
+  }
+
+  // Enter goes on to the next section, so that an outline can be typed in one go.
+  fn go_past(position: Size) {
+    if @ids.get(position + 1) is some(next) { Window.focus("section-{next}") } else { add_row() }
+  }
+
+  fn move_row(from: Size, to: Size) { @outline.sections.insert(to, @outline.sections.remove(from)) }
+
+  <div class="heading-fields">
+    <Field label="Title" value={edit @outline.title} required autocomplete="off"/>
+    <Field label="Date" type="date" value={edit @outline.date} required/>
+  </div>
+  <fieldset form-part={edit @outline.sections} tabindex="-1">
+    <legend>"Sections, in order"</legend>
+    <p class="muted">
+      "Name them as the audience will remember them. Short sections give sharper answers."
+    </p>
+    <Sortable
+      items={@ids}
+      id={id => id}
+      name={id => "section {position_of(id) + 1}"}
+      label="Sections"
+      by_handle_only
+      on.move={move_row(value.from.index, value.to.index)}
+    >
+      view row(id) {
+        position = @ids.find(id) else return
+        <SectionFields
+          section={edit @outline.sections[position]}
+          position={position}
+          is_only={@ids.size == 1}
+          on.next={go_past(position)}
+          on.remove={@outline.sections.retain(section => id_of(section) != id)}
+        />
+      }
+    </Sortable>
+    <div class="row">
+      <button type="button" disabled={@is_full} on.click={add_row()}>
+        <Icon name={icons.plus}/>
+        "Add a section"
+      </button>
+      <output class="end muted">"{@total} min in all"</output>
+    </div>
+  </fieldset>
+}
+
+view SectionFields(edit section: Draft<Section>, position: Int, is_only: Bool, on.next, on.remove) {
+  live name = "section {position + 1}"
+
+  <div class="section-fields">
+    <SectionNumber position={position}/>
+    <div>
+      <input
+        id="section-{id_of(@section)}"
+        aria-label="Title of {@name}"
+        placeholder={if position == 0 { "Motivation" }}
+        value={edit @section.title}
+        required
+        autocomplete="off"
+        on.keydown.enter.prevent={on.next()}
+      />
+    </div>
+    <div>
+      <span class="input">
+        <input
+          aria-label="Minutes of {@name}"
+          inputmode="numeric"
+          value={edit @section.minutes}
+          required
+          on.keydown.enter.prevent={on.next()}
+        />
+        "min"
+      </span>
+    </div>
+    <button
+      type="button"
+      class="ghost icon"
+      aria-label="Remove {@name}"
+      disabled={is_only}
+      on.click={on.remove()}
+    >
+      <Icon name={icons.x}/>
+    </button>
+  </div>
+}
