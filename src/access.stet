@@ -33,3 +33,9 @@ pub fn own_talk(db: State, user: User, id: Str) -> Talk {
 pub fn own_talk_ids(db: State, user: User) -> List<Text> {
   db.talks.all_with_key(it => it.speaker, user.id).keys()
 }
+
+// The talks that other people have opened for reports.
+pub fn open_talk_ids(db: State, user: User) -> List<Text> {
+  open_talks = db.talks.all_by(it => it.open).to_list()
+  open_talks.filter(((_, talk)) => not is_speaker(user, talk)).map(((id, _)) => id)
+}

@@ -1,9 +1,11 @@
 import server/access_test { Customer }
 import server/scenarios { anonymous }
 import server/two_worlds
+import ../share/outline { sample_outline }
 import ./account { joined, signed_in }
 import ./main { play }
 import ./people { invited }
+import ./talks
 
 // This fails if a user can see or change what's another's, or use what's only for staff. It finds
 // each export by itself, and what the app is meant to share is listed here.
@@ -12,6 +14,8 @@ test "each route keeps users apart" with scenarios {
   access_test.run(play, set_up_users, [
     :shared("/_calls/account/join"),
     :shared("/_calls/reset/*"),
+    :grants_access("/_calls/stages/open"),
+    :shared_reply("/_calls/talks/overview"),  // It lists everyone's open talks.
   ])
 }
 
@@ -26,6 +30,18 @@ test "only staff can tell what a member's email address is" with scenarios {
       outsiders: [bo, anonymous()],
       () => admin.post_call(Server.people.invite("Ann", "ann@example.com", :member)),
       () => admin.post_call(Server.people.invite("Ann", "amy@example.com", :member)),
+    )
+  })
+}
+
+test "only its speaker can tell that a draft exists" with scenarios {
+  set_time_limit(5m)
+  two_worlds.run(play, worlds => {
+    (ann, bo, admin) = (joined("ann"), joined("bo"), signed_in("admin"))
+    _ = worlds.secretly(
+      owner: ann,
+      outsiders: [bo, admin, anonymous()],
+      () => ann.post_call(Server.talks.create(sample_outline())),
     )
   })
 }

@@ -26,7 +26,7 @@ test "a speaker types an outline in one go, and saves it once though the reply i
     wait(45s)
     expect tab.is_visible("ann · Mar 1, 2027 · 17 min")
     expect tab.texts(css(".sections li")) == ["1 Motivation 0–5 min", "2 Braiding 5–17 min"]
-    expect ann.send(Server.talks.mine()).size == 1
+    expect ann.send(Server.talks.overview()).mine.size == 1
   })
 }
 

@@ -14,10 +14,13 @@ pub type Stage = draft | open | closed
 
 pub data Talk { speaker_id: Text, outline: Outline, stage: Stage = :draft }
 
-pub data TalkIndexes { speaker: store.Index<Text> }
+pub data TalkIndexes { speaker: store.Index<Text>, open: store.Index<Text> }
 
 pub TalkIndexes is store.Indexes<Text, Talk> {
-  fn add_keys(edit self, _id: Text, talk: Talk) { @speaker.add(talk.speaker_id) }
+  fn add_keys(edit self, _id: Text, talk: Talk) {
+    @speaker.add(talk.speaker_id)
+    if talk.stage is :open { @open.add(talk.speaker_id) }
+  }
 }
 
 pub type State {

@@ -1,4 +1,4 @@
-// Listing talks, and what a speaker does with their own.
+// Reading talks, and writing their outlines.
 import calls { Edit }
 import server/backend { Tx, User }
 import ../share/outline { Outline }
@@ -8,8 +8,13 @@ import ./state { State }
 
 pub type Stage = state.Stage
 
+// What a user is to a talk.
+pub type Part = speaker | listener
+
 // A talk, as one user may see it.
-pub data Talk { key id: Text, outline: Outline, speaker: Text, stage: Stage }
+pub data Talk { key id: Text, outline: Outline, speaker: Text, stage: Stage, my_part: Part }
+
+pub data Overview { mine: List<Talk>, to_report_on: List<Talk> }
 
 fn shown(db: State, user: User, id: Str) -> Talk {
   saved = access.visible_talk(db, user, id)
@@ -18,6 +23,7 @@ fn shown(db: State, user: User, id: Str) -> Talk {
     outline: saved.outline,
     speaker: account.name_of(db, saved.speaker_id),
     stage: saved.stage,
+    my_part: if access.is_speaker(user, saved) { :speaker } else { :listener },
   }
 }
 
@@ -28,8 +34,15 @@ fn newest_first(db: State, user: User, ids: [Text]) -> List<Talk> {
 
 export query get(user: User, db: State, id: Text) -> Talk { shown(db, user, id) }
 
-export query mine(user: User, db: State) -> List<Talk> {
-  newest_first(db, user, access.own_talk_ids(db, user))
+export query overview(user: User, db: State) -> Overview {
+  Overview {
+    mine: newest_first(db, user, access.own_talk_ids(db, user)),
+    to_report_on: newest_first(db, user, access.open_talk_ids(db, user)),
+  }
+}
+
+export query outline_to_edit(user: User, db: State, id: Text) -> Outline {
+  access.own_talk(db, user, id).outline
 }
 
 // Returns the new draft's id.
@@ -44,8 +57,4 @@ export mutation update(user: User, edit db: State, id: Text, change: Edit<Outlin
   talk.outline = change.over(talk.outline)
   db.talks.put(id, talk)
   talk.outline
-}
-
-export query outline_to_edit(user: User, db: State, id: Text) -> Outline {
-  access.own_talk(db, user, id).outline
 }

@@ -14,7 +14,7 @@ test "a talk is added once, even if it's sent again after the server is killed" 
     kill()
     start([])
     expect same_call.send(Server.talks.create(sample_outline())) == id
-    expect signed_in("ann").send(Server.talks.mine()).size == 1
+    expect signed_in("ann").send(Server.talks.overview()).mine.size == 1
   })
 }
 
@@ -29,7 +29,7 @@ test "a draft looks to everyone else like a talk that doesn't exist" {
     id = joined("ann").send(Server.talks.create(sample_outline()))
     for other in [joined("bo"), signed_in("admin")] {
       expect other.send(Server.talks.get(id)) fails e and e.kind is :not_found
-      expect other.send(Server.talks.mine()).is_empty()
+      expect other.send(Server.talks.overview()) == Overview { mine: [], to_report_on: [] }
     }
   })
 }

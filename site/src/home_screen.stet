@@ -5,16 +5,20 @@ import ./layout { Shell }
 import ./talk_parts { byline }
 
 view HomeScreen() at "/" in Shell {
-  live mine = await Server.talks.mine()
+  live overview = await Server.talks.overview()
 
   <title>"Talks"</title>
   <header>
     <h1>"Talks"</h1>
     <a class="button primary" href="/new"><Icon name={icons.plus}/>"New talk"</a>
   </header>
+  <section id="to-report-on">
+    <h2>"Were you there?"</h2>
+    <TalkCards talks={@overview.to_report_on}>"No talk is waiting for your report."</TalkCards>
+  </section>
   <section id="mine">
     <h2>"Your talks"</h2>
-    <TalkCards talks={@mine}>
+    <TalkCards talks={@overview.mine}>
       "Giving a practice talk? List its sections, and find out where people lose the thread."
     </TalkCards>
   </section>
@@ -40,5 +44,15 @@ view TalkCard(talk: Talk) {
         <span style.flex-grow="{section.minutes}"></span>
       }
     </div>
+    <Status talk={talk}/>
   </li>
+}
+
+view Status(talk: Talk) {
+  match (talk.my_part, talk.stage) {
+    (:speaker, :draft) => <span class="status">"Draft"</span>
+    (:speaker, :open) => <span class="status warning">"Open"</span>
+    (:listener, :open) => <span class="status warning">"Say where you got lost"</span>
+    else => <span class="status">"Closed"</span>
+  }
 }

@@ -1,13 +1,17 @@
-// One talk.
+// One talk. Its speaker and its listeners use the same link.
 import ../../src/talks
 import ./layout { Shell }
+import ./speaker_view { SpeakerView }
 import ./talk_parts { SectionList, TalkHeader }
 
 view TalkScreen(id: Text) at "/talks/{id}" in Shell {
   live talk = await Server.talks.get(id)
 
-  <TalkHeader talk={@talk}>
-    <a class="button" href="/talks/{id}/edit">"Edit"</a>
-  </TalkHeader>
-  <SectionList sections={@talk.outline.sections}/>
+  match @talk.my_part {
+    :speaker => <SpeakerView talk={@talk}/>
+    :listener => {
+      <TalkHeader talk={@talk}/>
+      <SectionList sections={@talk.outline.sections}/>
+    }
+  }
 }
