@@ -34,7 +34,7 @@ Findings
 - A talk's date is only a label. Reports are taken from when the speaker opens the talk until they close it.
 - Everyone who is signed in sees the open talks. A closed one is listed only for its speaker and those who reported, though its link still works.
 - A report with no stretches says "I followed all of it", and counts toward the five.
-- A listener can give each stretch a reason, from a fixed list, since free text would give its author away. A joined stretch keeps a reason that was given where it begins.
+- A listener can give each stretch a reason, from a fixed list, since free text would give its author away. A joined stretch keeps the earliest reason that was given in it.
 - A section brings someone back if the first minute that they followed again is in it, even if they got lost in that same section. A stretch that runs to the end credits no section.
 - Someone who gets lost twice in one section counts there as one listener, with the minutes of both stretches. The same goes for coming back.
 - Sections that cost the same share a rank, and are listed in the talk's order.
