@@ -45,7 +45,10 @@ pub fn join(marked: [Stretch]) -> List<Stretch> {
   var joined = List<Stretch>()
   for minute in 0..max_talk_minutes {
     invariant are_apart(joined) and every stretch in joined { stretch.to <= minute }
-    invariant every past: Int { is_lost(joined, past) == (past < minute and is_lost(marked, past)) }
+    invariant every past: Int {
+      is_lost(joined, past) == (past < minute and is_lost(marked, past))
+    }
+
     if not is_lost(marked, minute) { continue }
     reason = marked.first_where(it => it.from == minute and it.reason is not none)?.reason
     if edit joined.last() is some(last) and last.to == minute {

@@ -2,7 +2,11 @@
 // test the user themselves.
 import calls
 import server/backend { User }
+import server/private_rows
+import ../share/report { Report }
 import ./state { State, Talk }
+
+// ## Talks
 
 pub fn is_speaker(user: User, talk: Talk) -> Bool { talk.speaker_id == user.id }
 
@@ -30,12 +34,50 @@ pub fn own_talk(db: State, user: User, id: Str) -> Talk {
   talk
 }
 
+pub fn talk_to_edit(db: State, user: User, id: Str) -> Talk {
+  talk = own_talk(db, user, id)
+  if db.report_count(id) > 0 {
+    fail calls.forbidden("Listeners have marked this outline, so it can't be changed now.")
+  }
+
+  talk
+}
+
 pub fn own_talk_ids(db: State, user: User) -> List<Text> {
   db.talks.all_with_key(it => it.speaker, user.id).keys()
 }
 
-// The talks that other people have opened for reports.
-pub fn open_talk_ids(db: State, user: User) -> List<Text> {
+// The open talks that are waiting for this user's report.
+pub fn waiting_talk_ids(db: State, user: User) -> List<Text> {
   open_talks = db.talks.all_by(it => it.open).to_list()
-  open_talks.filter(((_, talk)) => not is_speaker(user, talk)).map(((id, _)) => id)
+  open_talks
+    .filter(((id, talk)) => not is_speaker(user, talk) and not db.reports.has((id, user.id)))
+    .map(((id, _)) => id)
+}
+
+// ## Reports
+
+pub fn talk_to_report_on(db: State, user: User, id: Str) -> Talk {
+  claim succeeds
+    == (db.talks.row(id) is some(saved) and saved.speaker_id != user.id and saved.stage is :open)
+
+  talk = visible_talk(db, user, id)
+  if is_speaker(user, talk) { fail calls.forbidden("You can't report on your own talk.") }
+  if talk.stage is not :open {
+    fail calls.forbidden("The speaker has closed this talk, so reports can't be sent or changed.")
+  }
+
+  talk
+}
+
+pub fn own_report(db: State, user: User, talk_id: Str) -> Report? {
+  claim if result is not none { db.reports.row((talk_id, user.id))?.owner == user.id }
+
+  saved = try db.reports.get((talk_id, user.id))
+  saved.read(private_rows.read_as(user.id))?.report
+}
+
+// The talks that the user has reported on.
+pub fn reported_talk_ids(db: State, user: User) -> List<Text> {
+  db.reports.all_with_key(it => it.listener, user.id).keys().map(key => key.0)
 }

@@ -1,10 +1,13 @@
+import calls { Seen }
 import server/access_test { Customer }
 import server/scenarios { anonymous }
 import server/two_worlds
-import ../share/outline { sample_outline }
+import ../share/outline { Title, sample_outline }
 import ./account { joined, signed_in }
 import ./main { play }
 import ./people { invited }
+import ./reports { reporting }
+import ./stages { opened_talk }
 import ./talks
 
 // This fails if a user can see or change what's another's, or use what's only for staff. It finds
@@ -15,7 +18,8 @@ test "each route keeps users apart" with scenarios {
     :shared("/_calls/account/join"),
     :shared("/_calls/reset/*"),
     :grants_access("/_calls/stages/open"),
-    :shared_reply("/_calls/talks/overview"),  // It lists everyone's open talks.
+    :shared_reply("/_calls/talks/overview"),   // It lists everyone's open talks.
+    :shared_input("/_calls/reports/*", "id"),  // Anyone may report on an open talk.
   ])
 }
 
@@ -46,6 +50,22 @@ test "only its speaker can tell that a draft exists" with scenarios {
   })
 }
 
+test "no other listener can tell that someone has reported" with scenarios {
+  set_time_limit(5m)
+  two_worlds.run(play, worlds => {
+    (ann, bo, cy, admin) = (joined("ann"), joined("bo"), joined("cy"), signed_in("admin"))
+    id = opened_talk(ann)
+    _ = worlds.secretly(
+      owner: bo,
+      outsiders: [copy cy, admin, anonymous()],
+      () => bo.post_call(reporting(id, :outsider, [(3, 6)])),
+    )
+
+    report = cy.send(reporting(id, :specialist, []))
+    cy.send(Server.reports.withdraw(id, Seen.of(report)))
+  })
+}
+
 // List what a lower role may use after `except`, so that a route that's added later is refused too.
 const only_for_admins = """
   /_calls/people/* except /_calls/people/list /_calls/people/invite /_calls/people/withdraw
@@ -59,8 +79,13 @@ fn set_up_users(name: Str) -> Customer {
   expect signed_out.post("/_calls/sign_out", "").status() == 204
   ((clerk, _), (leaver, leaver_id)) =
     (invited("clerk-{name}", :staff), invited("left-{name}", :staff))
+  listener = joined("listener-{name}")
+  id = opened_talk(user, Title.of("Talk by {name}") else never)
+  report = listener.send(reporting(id, :outsider, [(3, 6)]))
+  listener.send(Server.reports.withdraw(id, Seen.of(report)))
+  _ = listener.send(reporting(id, :outsider, [(3, 6)]))
   Customer {
-    people: [user],
+    people: [user, listener],
     staff: [copy admin, copy clerk],  // They may see every user's data.
     staff_only: ["/_calls/people/*"],
     refused: [(signed_out, "/_calls/account/my_name"), (clerk, only_for_admins)],

@@ -23,5 +23,7 @@ export mutation open(user: User, edit db: State, id: Text) {
 
 export mutation delete(user: User, edit db: State, seen: Seen<Standing>) {
   _ = talk_as_seen(db, user, seen)
-  db.talks.remove(seen.value.id)
+  id = seen.value.id
+  _ = db.reports.remove_range(:under(id))
+  db.talks.remove(id)
 }

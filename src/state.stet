@@ -1,9 +1,11 @@
 // What the server saves, and the rules that it follows. Rows are held in memory, and each change is
 // synced to a log on disk before the reply is sent.
 import server/members
+import server/private_rows { Private }
 import server/saved_state
 import server/store
 import ../share/outline { Outline }
+import ../share/report { JoinedReport }
 import ./roles { Role }
 
 // A form shows the message that follows each `where`.
@@ -23,11 +25,28 @@ pub TalkIndexes is store.Indexes<Text, Talk> {
   }
 }
 
+// The talk's id and the listener's, so that nobody can have two reports on one talk.
+pub type ReportKey = (Text, Text)
+
+pub data Submission { report: JoinedReport }
+
+// Its owner is the listener.
+pub type SavedReport = Private<Submission>
+
+pub data ReportIndexes { listener: store.Index<Text> }
+
+pub ReportIndexes is store.Indexes<ReportKey, SavedReport> {
+  fn add_keys(edit self, _key: ReportKey, report: SavedReport) { @listener.add(report.owner) }
+}
+
 pub type State {
   // By user id. Show these to others, and not email addresses.
   pub names: store.Table<Text, UserName> = store.Table(),
   pub talks: store.Table<Text, Talk, store.InMemory, TalkIndexes> = store.Table(),  // by id
+  pub reports: store.Table<ReportKey, SavedReport, store.InMemory, ReportIndexes> = store.Table(),
 }
+
+pub fn State.report_count(self, talk_id: Str) -> Int { @reports.count_under(talk_id) }
 
 pub State is store.Tables
 
@@ -53,7 +72,7 @@ pub State is saved_state.Stored {
   // nothing is saved. state.tests breaks each of them on purpose.
   fn rules(before: State, after: State, edit tx: saved_state.Tx) {
     // A new table won't compile until it's listed here. Give it a rule, or write `name: _`.
-    State { names, talks } = after
+    State { names, talks, reports } = after
 
     only_own_name = names.all_changes(before.names, (member_id, _, _) => member_id == tx.user_id)
     tx.guard_rule(
@@ -65,5 +84,47 @@ pub State is saved_state.Stored {
       and talks.all_new_values(before.talks, talk => talk.speaker_id, id => id == tx.user_id)
     kept_own_talks = tx.keeps_rule("only its speaker can add or change a talk", only_own_talks)
     proved require kept_own_talks
+
+    outline_is_fixed = talks.all_changes(before.talks, (id, old_talk, new_talk) => {
+      (some(was), some(now)) = (old_talk, new_talk) else return true
+      before.report_count(id) == 0 or now.outline == was.outline
+    })
+
+    kept_outlines =
+      tx.keeps_rule("an outline doesn't change while it has reports", outline_is_fixed)
+    proved require kept_outlines
+
+    // The one exception is that reports go with a talk that's deleted.
+    only_own_reports = reports.all_changes(before.reports, (key, _, report) => {
+      (talk_id, listener_id) = key
+      talk = talks.get(talk_id) else return report is none
+      listener_id == tx.user_id
+        and listener_id != talk.speaker_id
+        and talk.stage is :open
+        and (report is none or report?.owner == listener_id)
+    })
+
+    kept_own_reports = tx.keeps_rule(
+      "only its listener can change a report, and only while someone else's talk is open",
+      only_own_reports,
+    )
+    proved require kept_own_reports
+
+    reports_fit = reports.all_changes(before.reports, (key, _, saved) => {
+      row = saved else return true
+      talks.get(key.0) is some(talk)
+        and row.read(private_rows.read_as(row.owner)) is some(submission)
+        and submission.report.fits_in(talk.outline.length())
+    })
+
+    kept_reports_fit = tx.keeps_rule("every stretch lies within its talk", reports_fit)
+    proved require kept_reports_fit
+
+    none_left_behind = talks.all_changes(
+      before.talks,
+      (id, _, talk) => talk is not none or after.report_count(id) == 0,
+    )
+    kept_none_left = tx.keeps_rule("deleting a talk deletes its reports", none_left_behind)
+    proved require kept_none_left
   }
 }

@@ -1,15 +1,23 @@
 // These tests break each rule in `State.rules` on purpose. The mutations never do, so nothing else
 // would notice if a rule were weakened or removed.
 import ../share/outline { sample_outline }
+import ../share/report { Report }
+import ../share/stretches { Minute, spans }
 
 fn talk_by(speaker_id: Str, stage: Stage = :draft) -> Talk {
   Talk { speaker_id, outline: sample_outline(), stage }
 }
 
-// Ann has one talk.
-fn with_talk(stage: Stage) -> State {
+fn report_by(listener_id: Str, lost_until: Minute = 5) -> SavedReport {
+  report = Report { background: :outsider, stretches: spans([(0, lost_until)]) }
+  Private(listener_id, Submission { report })
+}
+
+// Ann has one talk, which these listeners have reported on.
+fn with_talk(stage: Stage, listeners: [Str] = []) -> State {
   var current = State {}
   current.talks.insert("talk", talk_by("ann", stage))
+  for id in listeners { current.reports.insert(("talk", id), report_by(id)) }
   current
 }
 
@@ -34,4 +42,47 @@ test "only its speaker can add or change a talk" {
   expect not is_allowed(before, "bo", db => db.talks.put("new", talk_by("ann")))
   expect not is_allowed(before, each("ann", "bo"), db => db.talks.put("talk", talk_by("bo")))
   expect not is_allowed(before, "bo", Role.admin.rank(), db => db.talks.remove("talk"))
+}
+
+test "an outline doesn't change while it has reports" {
+  edited = Talk { ..talk_by("ann", :open), outline: sample_outline("Bosons") }
+  expect is_allowed(with_talk(:open), "ann", db => db.talks.put("talk", edited))
+  expect not is_allowed(with_talk(:open, ["bo"]), "ann", db => db.talks.put("talk", edited))
+}
+
+test "only its listener can change a report" {
+  before = with_talk(:open, ["bo"])
+  expect is_allowed(before, "bo", db => db.reports.put(("talk", "bo"), report_by("bo", 9)))
+  expect is_allowed(before, "bo", db => db.reports.remove(("talk", "bo")))
+  expect not is_allowed(before, "cy", db => db.reports.put(("talk", "bo"), report_by("bo", 9)))
+  expect not is_allowed(before, "cy", db => db.reports.put(("talk", "cy"), report_by("bo")))
+  expect not is_allowed(before, "bo", db => db.reports.put(("talk", "again"), report_by("bo")))
+  expect not is_allowed(before, each("ann", "cy"), db => db.reports.remove(("talk", "bo")))
+}
+
+test "reports only change while the talk is open, and its speaker can't send one" {
+  before = with_talk(each(:draft, :closed), ["bo"])
+  expect not is_allowed(before, "cy", db => db.reports.put(("talk", "cy"), report_by("cy")))
+  expect not is_allowed(before, "bo", db => db.reports.remove(("talk", "bo")))
+  expect not is_allowed(before, "bo", db => db.reports.put(("missing", "bo"), report_by("bo")))
+  expect not is_allowed(
+    with_talk(:open),
+    "ann",
+    db => db.reports.put(("talk", "ann"), report_by("ann")),
+  )
+}
+
+test "every stretch lies within its talk" {
+  before = with_talk(:open)
+  expect is_allowed(before, "bo", db => db.reports.put(("talk", "bo"), report_by("bo", 20)))
+  expect not is_allowed(before, "bo", db => db.reports.put(("talk", "bo"), report_by("bo", 21)))
+}
+
+test "deleting a talk deletes its reports" {
+  before = with_talk(:open, ["bo"])
+  expect not is_allowed(before, "ann", db => db.talks.remove("talk"))
+  expect is_allowed(before, "ann", db => {
+    db.talks.remove("talk")
+    db.reports.remove(("talk", "bo"))
+  })
 }

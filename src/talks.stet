@@ -2,19 +2,20 @@
 import calls { Edit }
 import server/backend { Tx, User }
 import ../share/outline { Outline }
+import ../share/report { Report }
 import ./access
 import ./account
 import ./state { State }
 
 pub type Stage = state.Stage
 
-// What a user is to a talk.
-pub type Part = speaker | listener
+// What a user is to a talk, with what that lets them know of its reports.
+pub type Part = speaker(report_count: Int) | listener(own_report: Report?)
 
 // A talk, as one user may see it.
 pub data Talk { key id: Text, outline: Outline, speaker: Text, stage: Stage, my_part: Part }
 
-pub data Overview { mine: List<Talk>, to_report_on: List<Talk> }
+pub data Overview { mine: List<Talk>, to_report_on: List<Talk>, reported_on: List<Talk> }
 
 fn shown(db: State, user: User, id: Str) -> Talk {
   saved = access.visible_talk(db, user, id)
@@ -23,7 +24,11 @@ fn shown(db: State, user: User, id: Str) -> Talk {
     outline: saved.outline,
     speaker: account.name_of(db, saved.speaker_id),
     stage: saved.stage,
-    my_part: if access.is_speaker(user, saved) { :speaker } else { :listener },
+    my_part: if access.is_speaker(user, saved) {
+      :speaker(db.report_count(id))
+    } else {
+      :listener(access.own_report(db, user, id))
+    },
   }
 }
 
@@ -37,12 +42,13 @@ export query get(user: User, db: State, id: Text) -> Talk { shown(db, user, id) 
 export query overview(user: User, db: State) -> Overview {
   Overview {
     mine: newest_first(db, user, access.own_talk_ids(db, user)),
-    to_report_on: newest_first(db, user, access.open_talk_ids(db, user)),
+    to_report_on: newest_first(db, user, access.waiting_talk_ids(db, user)),
+    reported_on: newest_first(db, user, access.reported_talk_ids(db, user)),
   }
 }
 
 export query outline_to_edit(user: User, db: State, id: Text) -> Outline {
-  access.own_talk(db, user, id).outline
+  access.talk_to_edit(db, user, id).outline
 }
 
 // Returns the new draft's id.
@@ -53,7 +59,7 @@ export mutation create(user: User, edit db: State, edit tx: Tx, outline: Outline
 }
 
 export mutation update(user: User, edit db: State, id: Text, change: Edit<Outline>) -> Outline {
-  var talk = access.own_talk(db, user, id)
+  var talk = access.talk_to_edit(db, user, id)
   talk.outline = change.over(talk.outline)
   db.talks.put(id, talk)
   talk.outline

@@ -29,7 +29,8 @@ test "a draft looks to everyone else like a talk that doesn't exist" {
     id = joined("ann").send(Server.talks.create(sample_outline()))
     for other in [joined("bo"), signed_in("admin")] {
       expect other.send(Server.talks.get(id)) fails e and e.kind is :not_found
-      expect other.send(Server.talks.overview()) == Overview { mine: [], to_report_on: [] }
+      expect other.send(Server.talks.overview())
+        == Overview { mine: [], to_report_on: [], reported_on: [] }
     }
   })
 }

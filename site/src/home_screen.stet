@@ -50,9 +50,9 @@ view TalkCard(talk: Talk) {
 
 view Status(talk: Talk) {
   match (talk.my_part, talk.stage) {
-    (:speaker, :draft) => <span class="status">"Draft"</span>
-    (:speaker, :open) => <span class="status warning">"Open"</span>
-    (:listener, :open) => <span class="status warning">"Say where you got lost"</span>
+    (:speaker(_), :draft) => <span class="status">"Draft"</span>
+    (:speaker(_), :open) => <span class="status warning">"Open"</span>
+    (:listener(_), :open) => <span class="status warning">"Say where you got lost"</span>
     else => <span class="status">"Closed"</span>
   }
 }

@@ -8,8 +8,8 @@ view TalkScreen(id: Text) at "/talks/{id}" in Shell {
   live talk = await Server.talks.get(id)
 
   match @talk.my_part {
-    :speaker => <SpeakerView talk={@talk}/>
-    :listener => {
+    :speaker(_) => <SpeakerView talk={@talk}/>
+    :listener(_) => {
       <TalkHeader talk={@talk}/>
       <SectionList sections={@talk.outline.sections}/>
     }
