@@ -4,6 +4,12 @@
 @palette { color: #1f5f4f; gray: warm }
 
 :root { --font-heading: Charter, "Bitstream Charter", "Iowan Old Style", Cambria, Georgia, serif }
+
+/* Each color means the same thing on every screen. */
+:root {
+  --lost: light-dark(#c93756, #f0738c);
+  --lost-hatch: repeating-linear-gradient(135deg, var(--lost) 0 5px, color-mix(in srgb, var(--lost) 75%, white) 5px 7px);
+}
 h1, h2, h3 { overflow-wrap: anywhere }
 .brand { font-family: var(--font-heading) }
 .short-form { max-width: 28rem }
@@ -34,7 +40,7 @@ fieldset[name=code] { display: contents }
 .steps { display: grid; gap: .75rem; justify-items: start }
 
 /* A main column with a card beside it. On a phone they're stacked in the order of the markup. */
-.with-aside { display: grid; grid-template-columns: minmax(0, 1fr); gap: 1.5rem 2.5rem; align-items: start }
+.with-aside { max-width: none; display: grid; grid-template-columns: minmax(0, 1fr); gap: 1.5rem 2.5rem; align-items: start }
 @media (min-width: 56rem) {
   .with-aside { grid-template-columns: minmax(0, 1fr) 23rem }
   .with-aside > * { grid-area: 1 / 1 }

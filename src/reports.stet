@@ -2,7 +2,7 @@
 import calls { Edit, Seen }
 import server/backend { User }
 import server/private_rows { Private }
-import ../share/outline { Section }
+import ../share/outline { Sections }
 import ../share/report { Report }
 import ./access
 import ./state { State, Submission }
@@ -13,7 +13,7 @@ export mutation send(
   user: User,
   edit db: State,
   id: Text,
-  sections: Seen<List<Section>>,
+  sections: Seen<Sections>,
   change: Edit<Report?>,
 ) -> Report? {
   outline = access.talk_to_report_on(db, user, id).outline
