@@ -46,3 +46,4 @@ fieldset[name=code] { display: contents }
   .with-aside > * { grid-area: 1 / 1 }
   .with-aside > aside { grid-area: 1 / 2 }
 }
+.with-aside aside > header { justify-content: space-between }

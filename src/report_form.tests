@@ -1,12 +1,15 @@
 // Scenes in which a listener marks a talk. Its sections begin at minutes 0, 4, 10 and 18.
+import calls { Edit }
 import test_tabs { BrowserTab, css }
 import server/scenarios { TestClient, wait }
+import ../share/outline { sample_outline }
 import ../share/report { Report }
-import ../share/stretches { spans }
-import ./account { joined }
+import ../share/stretches { Stretch, spans }
+import ./account { joined, signed_in }
 import ./main { play }
 import ./reports { saved_report }
 import ./stages { opened_talk }
+import ./talks
 
 with scenarios, test_tabs
 
@@ -92,9 +95,74 @@ test "a listener has to say whether they work in the field, but needn't have bee
   play(() => {
     (bo, id, tab) = listening()
     tab.click("Send report")
-    expect saved_report(bo, id) is none
+    expect tab.is_visible("Say whether you work in this field.") and saved_report(bo, id) is none
     tab.click("Yes, I'm a specialist")
     tab.click("Send report")
     expect saved_report(bo, id) == Report { background: :specialist }
+  })
+}
+
+test "a listener's stretches are read back in words, and each can have a reason" {
+  play(() => {
+    (bo, id, tab) = listening()
+    expect tab.has_text(css(".tally"), "you followed the whole talk")
+    for minute in [0, 6, 7, 8, 9, 19] { tab.click(cell(minute)) }
+    expect tab.texts(css(".stretches p")) == [
+      "Lost at the start of “Motivation”, and back 1 min into “Motivation”.",
+      "Lost 2 min into “Braiding”, and back at the start of “Results”.",
+      "Lost 1 min into “Outlook”, until the end.",
+    ]
+    expect tab.is_visible("You missed 6 of 20 min.")
+
+    tab.type("Reason for minutes 6 to 10", "Too fast")
+    tab.click("Unmark minutes 0 to 1")
+    tab.click("No, I'm an outsider")
+    tab.click("Send report")
+    expect saved_report(bo, id)?.stretches
+      == [Stretch { from: 6, to: 10, reason: :too_fast }, Stretch { from: 19, to: 20 }]
+  })
+}
+
+test "a listener changes their report and then withdraws it, and is told where it stands" {
+  play(() => {
+    (bo, id, tab) = listening()
+    tab.click("No, I'm an outsider")
+    expect tab.is_visible("Not sent yet")
+    tab.click("Send report")
+    expect tab.is_visible("Sent")
+
+    tab.click("Talks")
+    expect tab.texts(css("#reported-on h3")) == ["Anyons"]
+    expect tab.is_visible("No talk is waiting for your report.")
+    tab.click("Anyons")
+    tab.click(cell(7))
+    expect tab.is_visible("Changes not saved")
+    tab.click("Save changes")
+    expect tab.is_visible("Sent") and saved_report(bo, id)?.stretches == spans([(7, 8)])
+
+    tab.click("Withdraw")
+    tab.click("Withdraw it")
+    expect saved_report(bo, id) is none
+    expect tab.is_visible("Not sent yet") and marked_minutes(tab).is_empty()
+  })
+}
+
+test "if the speaker shortens the talk meanwhile, the listener is told and can mend their marks" {
+  play(() => {
+    (bo, id, tab) = listening()
+    tab.click("No, I'm an outsider")
+    for minute in [5, 19] { tab.click(cell(minute)) }
+    var shorter = sample_outline()
+    _ = shorter.sections.pop()
+    _ = signed_in("ann").send(Server.talks.update(id, Edit.of(sample_outline(), shorter)))
+    wait(15s)
+
+    tab.click("Send report")
+    expect tab.has_text(css("body"), "has changed since") and saved_report(bo, id) is none
+    tab.click("Send report")
+    expect tab.is_visible("You've marked minutes that are past the end of the talk.")
+    tab.click("Unmark minutes 19 to 20")
+    tab.click("Send report")
+    expect saved_report(bo, id)?.stretches == spans([(5, 6)])
   })
 }

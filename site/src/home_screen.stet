@@ -22,6 +22,12 @@ view HomeScreen() at "/" in Shell {
       "Giving a practice talk? List its sections, and find out where people lose the thread."
     </TalkCards>
   </section>
+  if not @overview.reported_on.is_empty() {
+    <section id="reported-on">
+      <h2>"You've reported on"</h2>
+      <TalkCards talks={@overview.reported_on}/>
+    </section>
+  }
 }
 
 // `children` is what to say if there are no talks.
@@ -51,8 +57,11 @@ view TalkCard(talk: Talk) {
 view Status(talk: Talk) {
   match (talk.my_part, talk.stage) {
     (:speaker(_), :draft) => <span class="status">"Draft"</span>
-    (:speaker(_), :open) => <span class="status warning">"Open"</span>
-    (:listener(_), :open) => <span class="status warning">"Say where you got lost"</span>
+    (:speaker(count), :open) => <span class="status warning">
+      "Open, with {count.with_noun("report", "reports")}"
+    </span>
+    (:listener(none), :open) => <span class="status warning">"Say where you got lost"</span>
+    (:listener(_), :open) => <span class="status success">"Sent, and you can still change it"</span>
     else => <span class="status">"Closed"</span>
   }
 }

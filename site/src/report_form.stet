@@ -1,11 +1,13 @@
 // The form in which a listener writes their report, or changes it.
 import calls
 import editing { Draft }
+import widgets/dialog
 import widgets/toasts
 import ../../share/outline { Outline }
 import ../../share/report { Background, Report }
 import ../../src/reports
 import ./marker { Marker }
+import ./stretch_list { StretchList }
 
 pub view ReportForm(id: Str, outline: Outline, saved: Report?) {
   var draft = Draft.of(saved)
@@ -31,7 +33,10 @@ pub view ReportForm(id: Str, outline: Outline, saved: Report?) {
       <Marker sections={outline.sections} marks={@marks} on.mark={@draft.stretches.set(value)}/>
     </div>
     <aside class="card stack">
-      <h2>"Your report"</h2>
+      <header class="row">
+        <h2>"Your report"</h2>
+        <SaveStatus is_sent={saved is not none} is_changed={@draft.value() != saved}/>
+      </header>
       <fieldset>
         <legend>"Do you work in this field?"</legend>
         for choice in Background.all {
@@ -41,9 +46,48 @@ pub view ReportForm(id: Str, outline: Outline, saved: Report?) {
           </label>
         }
       </fieldset>
-      <button class="primary">
-        if saved is none { "Send report" } else { "Save changes" }
-      </button>
+      <StretchList
+        sections={outline.sections}
+        marks={@marks}
+        on.mark={@draft.stretches.set(value)}
+      />
+      <div class="row">
+        <button class="primary">
+          if saved is none { "Send report" } else { "Save changes" }
+        </button>
+        if saved is not none { <WithdrawButton id={id} saved={saved}/> }
+      </div>
+      <small class="muted">
+        "The speaker never sees who reported. They get only curves and totals, after closing the talk with at least five reports. Until it's closed, you can change yours."
+      </small>
     </aside>
   </form>
+}
+
+view SaveStatus(is_sent: Bool, is_changed: Bool) {
+  match (is_sent, is_changed) {
+    (false, _) => <span class="badge">"Not sent yet"</span>
+    (true, true) => <span class="badge warning">"Changes not saved"</span>
+    (true, false) => <span class="badge success">"Sent"</span>
+  }
+}
+
+view WithdrawButton(id: Str, saved: Report?) {
+  live decision = calls.deciding_on(saved)
+
+  <button
+    type="button"
+    class="ghost"
+    on.click={
+      if await dialog.confirm(
+        "Withdraw your report?",
+        accept: "Withdraw it",
+        is_destructive: true,
+      ) {
+        await Server.reports.withdraw(id, @decision.seen)
+      }
+    }
+  >
+    "Withdraw"
+  </button>
 }
