@@ -1,6 +1,9 @@
 // What one listener says about a talk. A report doesn't say who sent it.
 import ./stretches { Stretch, are_apart }
 
+// With fewer reports than this, a speaker could tell too much about each of them.
+pub const min_reports = 5
+
 // Whether the listener works in the talk's field.
 pub type Background = specialist | outsider
 

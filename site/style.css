@@ -37,8 +37,6 @@ fieldset[name=code] { display: contents }
 .sections > li > div { flex: 1; min-width: 0; overflow-wrap: anywhere }
 .outline-form { max-width: 46rem }
 
-.steps { display: grid; gap: .75rem; justify-items: start }
-
 /* A main column with a card beside it. On a phone they're stacked in the order of the markup. */
 .with-aside { max-width: none; display: grid; grid-template-columns: minmax(0, 1fr); gap: 1.5rem 2.5rem; align-items: start }
 @media (min-width: 56rem) {

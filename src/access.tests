@@ -1,13 +1,13 @@
 import calls { Seen }
 import server/access_test { Customer }
-import server/scenarios { anonymous }
+import server/scenarios { TestClient, anonymous }
 import server/two_worlds
 import ../share/outline { Title, sample_outline }
 import ./account { joined, signed_in }
 import ./main { play }
 import ./people { invited }
 import ./reports { reporting }
-import ./stages { opened_talk }
+import ./stages { Standing, closing, opened_talk }
 import ./talks
 
 // This fails if a user can see or change what's another's, or use what's only for staff. It finds
@@ -80,10 +80,7 @@ fn set_up_users(name: Str) -> Customer {
   ((clerk, _), (leaver, leaver_id)) =
     (invited("clerk-{name}", :staff), invited("left-{name}", :staff))
   listener = joined("listener-{name}")
-  id = opened_talk(user, Title.of("Talk by {name}") else never)
-  report = listener.send(reporting(id, :outsider, [(3, 6)]))
-  listener.send(Server.reports.withdraw(id, Seen.of(report)))
-  _ = listener.send(reporting(id, :outsider, [(3, 6)]))
+  use_talks(user, listener, Title.of("Talk by {name}") else never)
   Customer {
     people: [user, listener],
     staff: [copy admin, copy clerk],  // They may see every user's data.
@@ -91,4 +88,17 @@ fn set_up_users(name: Str) -> Customer {
     refused: [(signed_out, "/_calls/account/my_name"), (clerk, only_for_admins)],
     leavers: [(leaver, admin.new_call(Server.people.set_disabled(leaver_id, true)))],
   }
+}
+
+// Makes each call whose arguments have to agree with what's saved, which the test can't guess.
+fn use_talks(speaker: TestClient, listener: TestClient, title: Title) {
+  id = opened_talk(speaker, title)
+  report = listener.send(reporting(id, :outsider, [(3, 6)]))
+  listener.send(Server.reports.withdraw(id, Seen.of(report)))
+  _ = listener.send(reporting(id, :outsider, [(3, 6)]))
+
+  spare = opened_talk(speaker, title)
+  speaker.send(closing(spare, has_enough_reports: false))
+  closed = Standing { id: spare, stage: :closed, has_enough_reports: false }
+  speaker.send(Server.stages.delete(Seen.of(closed)))
 }

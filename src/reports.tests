@@ -81,7 +81,12 @@ test "deleting a talk deletes its own reports, and no others" {
     (ann, bo) = (joined("ann"), joined("bo"))
     (deleted, kept) = (opened_talk(ann), opened_talk(ann))
     for id in [copy deleted, copy kept] { _ = bo.send(reporting(id, :outsider, [(3, 6)])) }
-    ann.send(Server.stages.delete(Seen.of(Standing { id: deleted, stage: :open })))
+    ann.send(Server.stages.delete(Seen.of(Standing {
+      id: deleted,
+      stage: :open,
+      has_enough_reports: false,
+    })))
+
     expect bo.send(Server.talks.overview()).reported_on.map(talk => talk.id) == [kept]
   })
 }

@@ -1,8 +1,11 @@
+import calls { ExportCall }
+import tasks
 import test_tabs { css }
 import server/scenarios { TestClient, becomes_true }
 import ../share/outline { Title, sample_outline }
 import ./account { joined, signed_in }
 import ./main { play }
+import ./reports { reporting, saved_report }
 import ./talks
 
 with scenarios
@@ -12,6 +15,17 @@ pub fn opened_talk(speaker: TestClient, title: Title = "Anyons") -> Text {
   id = speaker.send(Server.talks.create(sample_outline(title)))
   speaker.send(Server.stages.open(id))
   id
+}
+
+// Has some new listeners report that they missed minutes 3 to 6.
+pub fn audience_of(id: Str, size: Size) -> List<TestClient> {
+  listeners = List.filled_by(size, number => joined("listener{number}"))
+  for listener in listeners { _ = listener.send(reporting(id, :outsider, [(3, 6)])) }
+  listeners
+}
+
+pub fn closing(id: Str, has_enough_reports: Bool = true) -> ExportCall<()> {
+  Server.stages.close(Seen.of(Standing { id, stage: :open, has_enough_reports }))
 }
 
 test "listeners find a talk once it's opened, and its speaker can copy the link" with test_tabs {
@@ -52,7 +66,7 @@ test "a speaker is asked before their talk is deleted" with test_tabs {
 test "a draft isn't deleted from an old screen if it has been opened since" {
   play(() => {
     ann = joined("ann")
-    as_it_was = Standing { id: opened_talk(ann), stage: :draft }
+    as_it_was = Standing { id: opened_talk(ann), stage: :draft, has_enough_reports: false }
     expect ann.send(Server.stages.delete(Seen.of(as_it_was))) fails e
       and e.code == "changed_elsewhere"
   })
@@ -61,13 +75,104 @@ test "a draft isn't deleted from an old screen if it has been opened since" {
 test "neither a listener nor an admin can do what's for the speaker" {
   play(() => {
     id = opened_talk(joined("ann"))
-    seen = Seen.of(Standing { id, stage: :open })
+    seen = Seen.of(Standing { id, stage: :open, has_enough_reports: false })
     renaming = calls.Edit.of(sample_outline(), sample_outline("Nonsense"))
     for other in [joined("bo"), signed_in("admin")] {
       expect other.send(Server.talks.outline_to_edit(id)) fails e and e.kind is :forbidden
       expect other.send(Server.talks.update(id, renaming)) fails e and e.kind is :forbidden
       expect other.send(Server.stages.open(id)) fails e and e.kind is :forbidden
+      expect other.send(Server.stages.close(seen)) fails e and e.kind is :forbidden
       expect other.send(Server.stages.delete(seen)) fails e and e.kind is :forbidden
     }
+  })
+}
+
+test "a speaker closes early, reopens, watches the fifth report come, and closes for good"
+    with test_tabs {
+  play(() => {
+    ann = joined("ann")
+    id = opened_talk(ann)
+    _ = audience_of(id, 4)
+    tab = ann.open_tab("/talks/{id}")
+    expect tab.is_visible("4 reports") and tab.has_text(css("aside"), "You need 1 more")
+    expect tab.count(css(".seats .taken")) == 4 and not tab.is_visible("Edit")
+
+    tab.click("Close without curves")
+    expect tab.is_visible("Closed, with too few reports")
+    tab.click("Reopen for reports")
+    _ = joined("bo").send(reporting(id, :outsider, []))
+    expect becomes_true(15s, () => tab.is_visible("5 reports"))
+
+    tab.click("Close and see the curves")
+    tab.click("Close the talk")
+    expect ann.send(Server.stages.open(id)) fails e and e.message.contains("can't be reopened")
+    tab.click("Talks")
+    expect tab.is_visible("Curves from 5 reports")
+  })
+}
+
+test "closing is refused if the fifth report has come or gone since the speaker looked" {
+  play(() => {
+    ann = joined("ann")
+    id = opened_talk(ann)
+    fifth = copy audience_of(id, 5)[4]
+    expect ann.send(closing(id, has_enough_reports: false)) fails e
+      and e.code == "changed_elsewhere"
+    fifth.send(Server.reports.withdraw(id, Seen.of(saved_report(fifth, id))))
+    expect ann.send(closing(id)) fails e and e.code == "changed_elsewhere"
+  })
+}
+
+test "a draft can't be closed, which would show it to others" {
+  play(() => {
+    ann = joined("ann")
+    id = ann.send(Server.talks.create(sample_outline()))
+    seen = Seen.of(Standing { id, stage: :draft, has_enough_reports: false })
+    expect ann.send(Server.stages.close(seen)) fails e
+      and e.message == "This talk hasn't been opened yet."
+  })
+}
+
+test "a report that arrives after the close is refused, and an earlier one is kept" with test_tabs {
+  play(() => {
+    ann = joined("ann")
+    id = opened_talk(ann)
+    (early, late) = (copy audience_of(id, 5)[0], joined("bo").open_tab("/talks/{id}"))
+    late.click("No, I'm an outsider")
+    late.set_network(:late_request(2s))
+    late.click("Send report")
+    ann.send(closing(id))
+    expect becomes_true(
+      15s,
+      () => late.has_text(css("body"), "so reports can't be sent or changed"),
+    )
+    expect late.is_visible("It isn't taking reports, and it has none from you.")
+
+    withdrawing = Server.reports.withdraw(id, Seen.of(saved_report(early, id)))
+    expect early.send(withdrawing) fails e and e.kind is :forbidden
+    expect early.open_tab("/talks/{id}").texts(css(".stretches p"))
+      == ["Lost 3 min into “Motivation”, and back 2 min into “Braiding”."]
+  })
+}
+
+test "when reports race with the close, just those that were accepted are counted" {
+  play(() => {
+    simulate(only: [], () => {
+      ann = joined("ann")
+      id = opened_talk(ann)
+      _ = audience_of(id, 5)
+      racers = ["bo", "cy", "di"].map(name => joined(name))
+      replies = tasks.map_index(4, i => {
+        if i == 2 {
+          ann.post_call(closing(id))
+        } else {
+          racers[min(i, 2)].post_call(reporting(id, :outsider, []))
+        }
+      })
+
+      expect replies[2].status() == 200
+      accepted = replies.count(reply => reply.status() == 200) - 1
+      expect ann.send(Server.talks.get(id)).my_part == :speaker(5 + accepted)
+    })
   })
 }

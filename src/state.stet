@@ -5,7 +5,7 @@ import server/private_rows { Private }
 import server/saved_state
 import server/store
 import ../share/outline { Outline }
-import ../share/report { JoinedReport }
+import ../share/report { JoinedReport, min_reports }
 import ./roles { Role }
 
 // A form shows the message that follows each `where`.
@@ -47,6 +47,15 @@ pub type State {
 }
 
 pub fn State.report_count(self, talk_id: Str) -> Int { @reports.count_under(talk_id) }
+
+// Whether a talk's speaker may see its curves.
+pub fn State.is_finished(self, talk_id: Str) -> Bool {
+  // The rules and the code both call this, so only this claim would notice a mistake in it.
+  claim result
+    == (@talks.row(talk_id)?.stage == :closed and @reports.count_in(:under(talk_id)) >= 5)
+
+  @talks.get(talk_id)?.stage == :closed and @report_count(talk_id) >= min_reports
+}
 
 pub State is store.Tables
 
@@ -93,6 +102,14 @@ pub State is saved_state.Stored {
     kept_outlines =
       tx.keeps_rule("an outline doesn't change while it has reports", outline_is_fixed)
     proved require kept_outlines
+
+    stays_closed = talks.all_changes(before.talks, (id, _, talk) => {
+      not before.is_finished(id) or talk is none or talk?.stage == :closed
+    })
+
+    kept_closed =
+      tx.keeps_rule("a talk that was closed with enough reports never reopens", stays_closed)
+    proved require kept_closed
 
     // The one exception is that reports go with a talk that's deleted.
     only_own_reports = reports.all_changes(before.reports, (key, _, report) => {

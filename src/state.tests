@@ -86,3 +86,14 @@ test "deleting a talk deletes its reports" {
     db.reports.remove(("talk", "bo"))
   })
 }
+
+test "a talk that was closed with enough reports never reopens" {
+  (four, five) =
+    (with_talk(:closed, ["b", "c", "d", "e"]), with_talk(:closed, ["b", "c", "d", "e", "f"]))
+  expect is_allowed(four, "ann", db => db.talks.put("talk", talk_by("ann", :open)))
+  expect not is_allowed(
+    five,
+    "ann",
+    db => db.talks.put("talk", talk_by("ann", each(:open, :draft))),
+  )
+}

@@ -1,5 +1,6 @@
 // The first screen, which lists the talks that concern this person.
 import icons { Icon }
+import ../../share/report { min_reports }
 import ../../src/talks { Talk }
 import ./layout { Shell }
 import ./talk_parts { byline }
@@ -62,6 +63,10 @@ view Status(talk: Talk) {
     </span>
     (:listener(none), :open) => <span class="status warning">"Say where you got lost"</span>
     (:listener(_), :open) => <span class="status success">"Sent, and you can still change it"</span>
+    (:speaker(count), :closed) if count >= min_reports => {
+      <span class="status success">"Curves from {count} reports"</span>
+    }
+    (:speaker(_), :closed) => <span class="status">"Closed, with too few reports"</span>
     else => <span class="status">"Closed"</span>
   }
 }

@@ -1,63 +1,36 @@
 // A talk, as its speaker sees it at each stage.
-import browser
 import calls
 import icons { Icon }
 import router
 import widgets/dialog
-import widgets/toasts
+import ../../share/report { min_reports }
 import ../../src/stages { Standing }
 import ../../src/talks { Talk }
+import ./next_step { NextStep }
 import ./talk_parts { SectionList, TalkHeader }
 
-pub view SpeakerView(talk: Talk) {
-  live standing = Standing { id: talk.id, stage: talk.stage }
+pub view SpeakerView(talk: Talk, report_count: Int) {
+  live standing = Standing {
+    id: talk.id,
+    stage: talk.stage,
+    has_enough_reports: report_count >= min_reports,
+  }
 
   <TalkHeader talk={talk}>
     <div class="row">
-      <a class="button ghost" href="/talks/{talk.id}/edit"><Icon name={icons.pencil}/>"Edit"</a>
+      if report_count == 0 {
+        <a class="button ghost" href="/talks/{talk.id}/edit"><Icon name={icons.pencil}/>"Edit"</a>
+      }
       <DeleteButton standing={@standing}/>
     </div>
   </TalkHeader>
   <div class="with-aside">
-    <aside class="card steps">
-      if talk.stage is :draft { <DraftSteps talk={talk}/> } else { <OpenSteps talk={talk}/> }
-    </aside>
-    <div>
+    <NextStep standing={@standing} report_count={report_count}/>
+    <div class="stack">
       <h2>"Sections"</h2>
       <SectionList sections={talk.outline.sections}/>
     </div>
   </div>
-}
-
-view DraftSteps(talk: Talk) {
-  <h2>"A draft that only you can see"</h2>
-  <p>
-    "Once you've given the talk, check that the times match how it went. Then ask your audience where they got lost."
-  </p>
-  <button class="primary" on.click={await Server.stages.open(talk.id)}>"Open for reports"</button>
-}
-
-view OpenSteps(talk: Talk) {
-  <h2>"Open for reports"</h2>
-  <p>
-    "Everyone who signs in will find your talk on their first screen. You can also send a link."
-  </p>
-  <CopyLinkButton id={talk.id}/>
-}
-
-view CopyLinkButton(id: Str) {
-  <button
-    on.click={
-      if await Clipboard.write("{window.origin}/talks/{id}") {
-        toasts.show("The link is copied.", kind: :success)
-      } else {
-        toasts.show("The link couldn't be copied. Use this page's address.", kind: :error)
-      }
-    }
-  >
-    <Icon name={icons.link}/>
-    "Copy the link"
-  </button>
 }
 
 view DeleteButton(standing: Standing) {

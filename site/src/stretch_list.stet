@@ -51,6 +51,21 @@ pub view StretchList(sections: [Section], marks: List<Stretch>, on.mark: List<St
   </ul>
 }
 
+// The same, for a report that can no longer be changed.
+pub view FinalStretchList(sections: [Section], marks: [Stretch]) {
+  <Tally sections={sections} marks={marks}/>
+  <ul class="stretches">
+    for stretch in marks key stretch.from {
+      <li>
+        <p>
+          {story(sections, stretch)}
+          if stretch.reason is some(reason) { <small class="muted">" {reason.label}"</small> }
+        </p>
+      </li>
+    }
+  </ul>
+}
+
 view Tally(sections: [Section], marks: [Stretch]) {
   live missed = marks.sum(stretch => stretch.length())
 
