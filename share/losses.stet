@@ -1,0 +1,62 @@
+// What each section cost the audience, and whom it won back.
+import ./outline { Section, length_of, section_at, start_of }
+import ./report { Report }
+import ./stretches { Stretch }
+
+// The minutes missed by those who got lost in each section. The whole of a stretch is charged to
+// the section where it began, however far it runs.
+pub fn charges(sections: [Section], lost: [Stretch]) -> List<Int> {
+  require every stretch in lost { stretch.to <= length_of(sections) }
+  claim result.size == sections.size
+  claim every position in 0..sections.size {
+    result[position] == lost.sum(stretch => {
+      has_begun = start_of(sections, position) <= stretch.from < start_of(sections, position + 1)
+      if has_begun { stretch.to - stretch.from } else { 0 }
+    })
+  }
+
+  // No missed minute is dropped, or charged twice.
+  claim result.sum() == lost.sum(stretch => stretch.to - stretch.from)
+
+  var minutes = List.filled(sections.size, 0)
+  for stretch in lost {
+    position = section_at(sections, stretch.from) else panic("every stretch is within the talk")
+    minutes[position] += stretch.length()
+  }
+
+  minutes
+}
+
+// The positions of all the sections, with the most costly first. Ties stay in the talk's order.
+pub fn costliest_first(minutes: [Int]) -> List<Size> {
+  claim result.size == minutes.size
+  claim every position in 0..minutes.size { result.has(position) }
+  claim every i in 1..result.size { minutes[result[i - 1]] >= minutes[result[i]] }
+
+  var positions: List<Size> = List.filled_by(minutes.size, position => Size(position))
+  positions.sort_by(position => -minutes[position])
+  positions
+}
+
+// Sections that cost the same share a rank.
+pub fn rank_of(minutes: [Int], position: Size) -> Int {
+  1 + minutes.count(other => other > minutes[position])
+}
+
+pub fn all_stretches(reports: [Report]) -> List<Stretch> {
+  reports.flat_map(report => report.stretches)
+}
+
+pub fn begins_in(sections: [Section], position: Size, stretch: Stretch) -> Bool {
+  section_at(sections, stretch.from) == position
+}
+
+// How many listeners got lost in a section, once or more.
+pub fn lost_in(sections: [Section], position: Size, reports: [Report]) -> Int {
+  reports.count(report => report.stretches.any(it => begins_in(sections, position, it)))
+}
+
+// How many listeners followed again from some minute of a section, once or more.
+pub fn back_in(sections: [Section], position: Size, reports: [Report]) -> Int {
+  reports.count(report => report.stretches.any(it => section_at(sections, it.to) == position))
+}
