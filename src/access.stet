@@ -3,7 +3,8 @@
 import calls
 import server/backend { User }
 import server/private_rows
-import ../share/report { Report }
+import ../share/findings { Findings }
+import ../share/report { Report, min_reports }
 import ./state { State, Talk }
 
 // ## Talks
@@ -80,4 +81,28 @@ pub fn own_report(db: State, user: User, talk_id: Str) -> Report? {
 // The talks that the user has reported on.
 pub fn reported_talk_ids(db: State, user: User) -> List<Text> {
   db.reports.all_with_key(it => it.listener, user.id).keys().map(key => key.0)
+}
+
+// ## Findings
+
+// This is the only way to other people's reports, and it gives out just what they add up to.
+pub fn findings_on(db: State, user: User, id: Str) -> Findings {
+  claim succeeds
+    == (db.talks.row(id) is some(saved)
+      and saved.speaker_id == user.id
+      and saved.stage is :closed
+      and db.reports.count_in(:under(id)) >= 5)
+
+  talk = own_talk(db, user, id)
+  if not db.is_finished(id) {
+    fail calls.forbidden(
+      "The curves are drawn once you've closed the talk with at least {min_reports} reports."
+    )
+  }
+
+  reports: List<Report> = db.reports.all().under(id).values().map(row => {
+    (row.read(private_rows.read_as(row.owner)) else panic("its owner can read it")).report
+  })
+
+  Findings.of(talk.outline.sections, reports)
 }

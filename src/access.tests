@@ -7,7 +7,8 @@ import ./account { joined, signed_in }
 import ./main { play }
 import ./people { invited }
 import ./reports { reporting }
-import ./stages { Standing, closing, opened_talk }
+import ./results
+import ./stages { Standing, audience_of, closing, opened_talk }
 import ./talks
 
 // This fails if a user can see or change what's another's, or use what's only for staff. It finds
@@ -19,6 +20,7 @@ test "each route keeps users apart" with scenarios {
     :shared("/_calls/reset/*"),
     :grants_access("/_calls/stages/open"),
     :shared_reply("/_calls/talks/overview"),   // It lists everyone's open talks.
+    :shared("/_calls/talks/get"),              // Anyone may read a talk that has been opened.
     :shared_input("/_calls/reports/*", "id"),  // Anyone may report on an open talk.
   ])
 }
@@ -80,7 +82,7 @@ fn set_up_users(name: Str) -> Customer {
   ((clerk, _), (leaver, leaver_id)) =
     (invited("clerk-{name}", :staff), invited("left-{name}", :staff))
   listener = joined("listener-{name}")
-  use_talks(user, listener, Title.of("Talk by {name}") else never)
+  use_talks(user, listener, name)
   Customer {
     people: [user, listener],
     staff: [copy admin, copy clerk],  // They may see every user's data.
@@ -91,11 +93,15 @@ fn set_up_users(name: Str) -> Customer {
 }
 
 // Makes each call whose arguments have to agree with what's saved, which the test can't guess.
-fn use_talks(speaker: TestClient, listener: TestClient, title: Title) {
+fn use_talks(speaker: TestClient, listener: TestClient, name: Str) {
+  title = Title.of("Talk by {name}") else never
   id = opened_talk(speaker, title)
   report = listener.send(reporting(id, :outsider, [(3, 6)]))
   listener.send(Server.reports.withdraw(id, Seen.of(report)))
-  _ = listener.send(reporting(id, :outsider, [(3, 6)]))
+  _ = audience_of(id, 5, prefix: "{name}-")
+  speaker.send(closing(id))
+  _ = speaker.send(Server.results.get(id))
+  _ = listener.send(reporting(opened_talk(speaker, title), :outsider, [(3, 6)]))
 
   spare = opened_talk(speaker, title)
   speaker.send(closing(spare, has_enough_reports: false))

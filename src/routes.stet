@@ -6,6 +6,7 @@ import ./account_mail
 import ./people
 import ./reports
 import ./reset
+import ./results
 import ./stages
 import ./state { database }
 import ./talks
@@ -23,6 +24,7 @@ pub fn add(edit router: backend.Router) {
   people.add_routes(edit router)
   reports.add_routes(edit router)
   reset.add_routes(edit router)
+  results.add_routes(edit router)
   stages.add_routes(edit router)
   talks.add_routes(edit router)
   backend.add_sign_out(edit router, database)

@@ -18,8 +18,8 @@ pub fn opened_talk(speaker: TestClient, title: Title = "Anyons") -> Text {
 }
 
 // Has some new listeners report that they missed minutes 3 to 6.
-pub fn audience_of(id: Str, size: Size) -> List<TestClient> {
-  listeners = List.filled_by(size, number => joined("listener{number}"))
+pub fn audience_of(id: Str, size: Size, prefix: Str = "listener") -> List<TestClient> {
+  listeners = List.filled_by(size, number => joined("{prefix}{number}"))
   for listener in listeners { _ = listener.send(reporting(id, :outsider, [(3, 6)])) }
   listeners
 }
