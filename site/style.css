@@ -7,6 +7,10 @@
 
 /* Each color means the same thing on every screen. */
 :root {
+  --everyone: light-dark(#1f5f4f, #8fd1bd);
+  --followed: color-mix(in srgb, var(--everyone) 14%, transparent);
+  --specialists: light-dark(#2a5db8, #7aa9ff);
+  --outsiders: light-dark(#c27400, #f5b042);
   --lost: light-dark(#c93756, #f0738c);
   --lost-hatch: repeating-linear-gradient(135deg, var(--lost) 0 5px, color-mix(in srgb, var(--lost) 75%, white) 5px 7px);
 }

@@ -4,8 +4,10 @@ import icons { Icon }
 import router
 import widgets/dialog
 import ../../share/report { min_reports }
+import ../../src/results
 import ../../src/stages { Standing }
 import ../../src/talks { Talk }
+import ./findings_view { FindingsView }
 import ./next_step { NextStep }
 import ./talk_parts { SectionList, TalkHeader }
 
@@ -24,13 +26,27 @@ pub view SpeakerView(talk: Talk, report_count: Int) {
       <DeleteButton standing={@standing}/>
     </div>
   </TalkHeader>
-  <div class="with-aside">
-    <NextStep standing={@standing} report_count={report_count}/>
-    <div class="stack">
-      <h2>"Sections"</h2>
-      <SectionList sections={talk.outline.sections}/>
+  if talk.stage is :closed and @standing.has_enough_reports {
+    <Results talk={talk}/>
+  } else {
+    <div class="with-aside">
+      <NextStep standing={@standing} report_count={report_count}/>
+      <div class="stack">
+        <h2>"Sections"</h2>
+        <SectionList sections={talk.outline.sections}/>
+      </div>
     </div>
-  </div>
+  }
+}
+
+view Results(talk: Talk) {
+  live loaded = Server.results.get(talk.id)
+
+  if @loaded is some(found) {
+    <FindingsView sections={talk.outline.sections} found={found}/>
+  } else {
+    <div class="skeleton" style.height="28rem" aria-busy="true"></div>
+  }
 }
 
 view DeleteButton(standing: Standing) {

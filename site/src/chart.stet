@@ -1,0 +1,165 @@
+// The share of the audience that was still following, through the talk.
+import ../../share/findings { Curve, Findings, SectionFindings }
+import ../../share/outline { Section, length_of, section_at, start_of }
+
+table Series  | label: Str    | class: Literal {
+  everyone    | "Everyone"    | "everyone"
+  specialists | "Specialists" | "specialists"
+  outsiders   | "Outsiders"   | "outsiders"
+}
+
+data Line { key series: Series, curve: Curve }
+
+fn lines_of(found: Findings) -> List<Line> {
+  var lines: List<Line> = [Line { series: :everyone, curve: found.everyone }]
+  if found.groups is some(groups) {
+    lines.push(Line { series: :specialists, curve: groups.specialists })
+    lines.push(Line { series: :outsiders, curve: groups.outsiders })
+  }
+
+  lines.filter(line => line.curve.listeners > 0)
+}
+
+// Rounds to the nearest whole percent.
+pub fn percent(part: Int, whole: Int) -> Int { (200 * part + whole) / (2 * whole) }
+
+pub fn average_percent(curve: Curve) -> Int {
+  percent(curve.following.sum(), curve.listeners * curve.following.size)
+}
+
+// In the drawing, x is in minutes, and y is the percentage that was lost, which grows downward.
+fn height_of(following: Int, listeners: Int) -> Int { 100 - percent(following, listeners) }
+
+// An SVG path that's level through each minute, and steps between them.
+fn steps(curve: Curve) -> Text {
+  heights = curve.following.map(following => height_of(following, curve.listeners))
+  var path: Text = "M0 {heights[0]}"
+  for minute in 1..heights.size {
+    if heights[minute] != heights[minute - 1] { path.add("H{minute}V{heights[minute]}") }
+  }
+
+  path + "H{heights.size}"
+}
+
+// The gap between the curve and where it would be if nobody had got lost in one section.
+fn charged_area(everyone: Curve, section: SectionFindings) -> Text {
+  var path = ""
+  for minute, lost in section.still_lost {
+    if lost == 0 { continue }
+    following = everyone.following[minute]
+    (bottom, top) =
+      (height_of(following, everyone.listeners), height_of(following + lost, everyone.listeners))
+    path.add("M{minute} {bottom}V{top}h1V{bottom}Z")
+  }
+
+  path
+}
+
+// `shaded` is the section whose cost is picked out, and `on.choose` asks for another.
+pub view Chart(sections: [Section], found: Findings, shaded: SectionFindings?, on.choose: Size) {
+  live lines = lines_of(found)
+  live length = length_of(sections)
+  var pointed: Int? = none
+
+  <div class="chart">
+    <Legend sections={sections} lines={@lines} minute={@pointed}/>
+    <div class="scale" aria-hidden="true">
+      for share in [100, 75, 50, 25, 0] { <span>"{share}%"</span> }
+    </div>
+    <div
+      class="plot"
+      on.pointermove={
+        @pointed = (event.x / event.width * F64(@length)).floor().to_int_clamped(0, @length - 1)
+      }
+      on.pointerleave={@pointed = none}
+    >
+      <Plot sections={sections} lines={@lines} shaded={shaded} minute={@pointed}/>
+
+      // This can't be seen. It lets the keys move along the curves, as the pointer does.
+      <input
+        type="range"
+        aria-label="Minute to read"
+        min="0"
+        max={@length - 1}
+        value={@pointed else 0}
+        on.input={@pointed = value}
+        on.focus={@pointed = @pointed else 0}
+        on.blur={@pointed = none}
+      />
+    </div>
+    <SectionAxis sections={sections} chosen={shaded?.position} on.choose={on.choose(value)}/>
+  </div>
+}
+
+// Gives each curve's value in the minute that's pointed at, or else its average.
+view Legend(sections: [Section], lines: [Line], minute: Int?) {
+  <div class="legend" aria-live="polite">
+    <p class="muted">
+      if minute is some(at) and section_at(sections, at) is some(position) {
+        "{at}–{at + 1} min, in “{sections[position].title}”"
+      } else {
+        "Over the whole talk"
+      }
+    </p>
+    <ul>
+      for line in lines {
+        curve = line.curve
+        <li class={line.series.class}>
+          "{line.series.label} ({curve.listeners}) "
+          <b>
+            match minute {
+              some(at) => "{percent(curve.following[at], curve.listeners)}%"
+              none => "{average_percent(curve)}%"
+            }
+          </b>
+        </li>
+      }
+    </ul>
+  </div>
+}
+
+view Plot(sections: [Section], lines: [Line], shaded: SectionFindings?, minute: Int?) {
+  live length = length_of(sections)
+  live everyone = lines[0].curve
+
+  <svg
+    viewBox="0 0 {@length} 100"
+    preserveAspectRatio="none"
+    role="img"
+    aria-label="The share still following, minute by minute"
+  >
+    <path class="followed" d="{steps(@everyone)}V100H0Z"/>
+    if shaded is some(section) {
+      <path class="charged" d={charged_area(@everyone, section)}/>
+    }
+    for y in [0, 25, 50, 75, 100] { <path class="rule" d="M0 {y}H{@length}"/> }
+    for position in 0..=sections.size {
+      <path class="rule" d="M{start_of(sections, position)} 0V100"/>
+    }
+    if minute is some(at) { <rect class="cursor" x={at} y="0" width="1" height="100"/> }
+    for line in lines {
+      <path class="curve {line.series.class}" d={steps(line.curve)}/>
+    }
+  </svg>
+}
+
+view SectionAxis(sections: [Section], chosen: Size?, on.choose: Size) {
+  <div class="axis" role="group" aria-label="Sections">
+    for position, section in sections key position {
+      <div style.flex-grow="{section.minutes}">
+        <button
+          class="plain"
+          aria-label="Shade the cost of {position + 1}, {section.title}"
+          aria-pressed={chosen == position}
+          data-tip={section.title}
+          on.click={on.choose(position)}
+        >
+          <b>"{position + 1}"</b>
+          <span>{section.title}</span>
+        </button>
+        <small>"{start_of(sections, position)}"</small>
+      </div>
+    }
+    <small>"{length_of(sections)} min"</small>
+  </div>
+}

@@ -1,0 +1,80 @@
+// Scenes that read back what a speaker is shown. The answers are worked out by hand from
+// `sample_reports`, in which these minutes are missed:
+//
+//     specialists   nothing;  5–7 and 19–20
+//     outsiders     3–20;  6–12;  6–10
+import test_tabs { BrowserTab, css }
+import server/scenarios
+import ../share/findings { sample_reports }
+import ../share/report { Report }
+import ./account { joined }
+import ./main { play }
+import ./results { finished_talk }
+
+with scenarios, test_tabs
+
+fn speakers_tab(reports: [Report]) -> BrowserTab {
+  ann = joined("ann")
+  ann.open_tab("/talks/{finished_talk(ann, reports)}")
+}
+
+// A path's x is in minutes, and its y is the percentage that was lost.
+fn path_of(tab: BrowserTab, selector: Str) -> Text? { tab.attribute(css(selector), "d") }
+
+test "each curve steps where its listeners got lost and came back" {
+  play(() => {
+    tab = speakers_tab(sample_reports())
+    expect path_of(tab, ".curve.specialists") == "M0 0H5V50H7V0H19V50H20"
+    expect path_of(tab, ".curve.outsiders") == "M0 0H3V33H6V100H10V67H12V33H20"
+    expect path_of(tab, ".curve.everyone") == "M0 0H3V20H5V40H6V80H7V60H10V40H12V20H19V40H20"
+    expect tab.texts(css(".axis small")) == ["0", "4", "10", "18", "20 min"]
+  })
+}
+
+test "the legend gives averages, or the minute that the keys or the pointer are on" {
+  play(() => {
+    tab = speakers_tab(sample_reports())
+    expect tab.texts(css(".legend li"))
+      == ["Everyone (5) 70%", "Specialists (2) 93%", "Outsiders (3) 55%"]
+
+    tab.type("Minute to read", "6")
+    expect tab.is_visible("6–7 min, in “Braiding”")
+    expect tab.texts(css(".legend b")) == ["20%", "50%", "0%"]
+
+    tab.point_at(css(".plot svg"), 10.9, 50.0)
+    expect tab.is_visible("10–11 min, in “Results”")
+    expect tab.texts(css(".legend b")) == ["60%", "100%", "33%"]
+  })
+}
+
+test "the most costly section is shaded first, and the speaker can choose another" {
+  play(() => {
+    tab = speakers_tab(sample_reports())
+    expect tab.has_text(css("figcaption"), "“Motivation” lost 1 of 5 listeners, who missed 17 min")
+
+    tab.click("Shade the cost of 4, Outlook")
+    expect tab.has_text(css("figcaption"), "“Outlook” lost 1 of 5 listeners, who missed 1 min")
+    expect path_of(tab, ".charged") == "M19 40V20h1V40Z"
+
+    tab.click("Shade the cost of 3, Results")
+    expect tab.is_visible("Nobody got lost in “Results”.")
+  })
+}
+
+test "a lone specialist gets no curve, and the speaker is told why" {
+  play(() => {
+    var reports = sample_reports()
+    reports[0].background = :outsider
+    tab = speakers_tab(reports)
+    expect tab.texts(css(".legend li")) == ["Everyone (5) 70%"] and tab.count(css(".curve")) == 1
+    expect tab.has_text(css(".alert"), "one of those groups is a single person")
+  })
+}
+
+test "a talk that lost none of its five specialists says so" {
+  play(() => {
+    tab = speakers_tab(List.filled(5, Report { background: :specialist }))
+    expect tab.is_visible("Everyone followed the whole talk.")
+    expect tab.texts(css(".legend li")) == ["Everyone (5) 100%", "Specialists (5) 100%"]
+  })
+}
