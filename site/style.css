@@ -49,3 +49,4 @@ fieldset[name=code] { display: contents }
   .with-aside > aside { grid-area: 1 / 2 }
 }
 .with-aside aside > header { justify-content: space-between }
+.ranking tr:has(.chosen) { --row-background: color-mix(in srgb, var(--lost) 8%, var(--card)) }

@@ -3,7 +3,7 @@
 //
 //     specialists   nothing;  5–7 and 19–20
 //     outsiders     3–20;  6–12;  6–10
-import test_tabs { BrowserTab, css }
+import test_tabs { BrowserTab, css, in_row }
 import server/scenarios
 import ../share/findings { sample_reports }
 import ../share/report { Report }
@@ -68,6 +68,7 @@ test "a lone specialist gets no curve, and the speaker is told why" {
     tab = speakers_tab(reports)
     expect tab.texts(css(".legend li")) == ["Everyone (5) 70%"] and tab.count(css(".curve")) == 1
     expect tab.has_text(css(".alert"), "one of those groups is a single person")
+    expect tab.count(css(".track .outsiders, .track .specialists")) == 0
   })
 }
 
@@ -75,6 +76,44 @@ test "a talk that lost none of its five specialists says so" {
   play(() => {
     tab = speakers_tab(List.filled(5, Report { background: :specialist }))
     expect tab.is_visible("Everyone followed the whole talk.")
+    expect tab.is_visible("No section lost anyone.")
+      and tab.is_visible("Nobody needed bringing back.")
     expect tab.texts(css(".legend li")) == ["Everyone (5) 100%", "Specialists (5) 100%"]
+  })
+}
+
+test "the summary gives the average, the low point, and who never got lost or never came back" {
+  play(() => {
+    tab = speakers_tab(sample_reports())
+    expect tab.texts(css(".stats dd")) == ["70%", "20%", "1 of 5", "2 of 5"]
+    expect tab.is_visible("Lowest point, at 6 min")
+  })
+}
+
+test "the ranking has each section that cost anything, with its reasons and each group's share" {
+  play(() => {
+    tab = speakers_tab(sample_reports())
+    expect tab.texts(css(".ranking tbody tr")) == [
+      "1 Motivation Section 1, 0–4 min 1 17",
+      "2 Braiding Section 2, 4–10 min Unfamiliar terms or notation (2) · Too fast (1) 3 12",
+      "3 Outlook Section 4, 18–20 min Too fast (1) 1 1",
+    ]
+
+    specialists = in_row("Braiding", css(".specialists"))
+    expect tab.name_of(specialists) == "2 min missed by specialists"
+    expect tab.attribute(specialists, "style") is some(style) and style.contains("12%")
+    expect tab.name_of(in_row("Braiding", css(".outsiders"))) == "10 min missed by outsiders"
+
+    tab.click("Braiding")
+    expect tab.has_text(css("figcaption"), "“Braiding” lost 3 of 5 listeners, who missed 12 min")
+    tab.click("Listeners lost")
+    expect tab.texts(css(".ranking .section button")) == ["Motivation", "Outlook", "Braiding"]
+  })
+}
+
+test "the sections that brought people back are listed, with the most helpful first" {
+  play(() => {
+    expect speakers_tab(sample_reports()).texts(css(".recoveries li"))
+      == ["Results Section 3, 10–18 min 2 came back", "Braiding Section 2, 4–10 min 1 came back"]
   })
 }

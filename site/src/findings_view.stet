@@ -1,7 +1,8 @@
 // What a closed talk's reports add up to.
 import ../../share/findings { Findings, SectionFindings }
 import ../../share/outline { Section }
-import ./chart { Chart }
+import ./chart { Chart, average_percent, percent }
+import ./ranking { Ranking, Recoveries }
 
 pub view FindingsView(sections: [Section], found: Findings) {
   var chosen: Size? = none
@@ -12,7 +13,8 @@ pub view FindingsView(sections: [Section], found: Findings) {
     none => section.minutes_missed > 0
   })
 
-  <figure class="card stack">
+  <Summary found={found}/>
+  <figure id="curves" class="card stack">
     <h2>"Who was still following"</h2>
     <Chart sections={sections} found={found} shaded={@shaded} on.choose={@chosen = value}/>
     <figcaption role="status">
@@ -32,6 +34,56 @@ pub view FindingsView(sections: [Section], found: Findings) {
       </p>
     }
   </figure>
+  <div class="with-aside">
+    <div class="stack">
+      <hgroup>
+        <h2>"What cost the most"</h2>
+        <p>
+          "A section is charged with every minute that its listeners missed, from when they got lost in it until they came back."
+        </p>
+      </hgroup>
+      <Ranking
+        sections={sections}
+        found={found}
+        chosen={@shaded?.position}
+        on.choose={
+          @chosen = value
+          Window.scroll_into_view("curves")
+        }
+      />
+    </div>
+    <aside class="stack">
+      <hgroup>
+        <h2>"What brought people back"</h2>
+        <p>"These are where listeners found the thread again."</p>
+      </hgroup>
+      <Recoveries sections={sections} found={found}/>
+    </aside>
+  </div>
+}
+
+view Summary(found: Findings) {
+  live everyone = found.everyone
+  live fewest = @everyone.following.min() else panic("a talk lasts at least a minute")
+  live first_low = @everyone.following.find(@fewest) else panic("that's one of them")
+
+  <dl class="stats">
+    <div>
+      <dt>"Following, on average"</dt>
+      <dd>"{average_percent(@everyone)}%"</dd>
+    </div>
+    <div>
+      <dt>
+        "Lowest point"
+        if @fewest < @everyone.listeners { ", at {@first_low} min" }
+      </dt>
+      <dd>"{percent(@fewest, @everyone.listeners)}%"</dd>
+    </div>
+    <div><dt>"Never got lost"</dt><dd>"{found.never_lost} of {@everyone.listeners}"</dd></div>
+    <div>
+      <dt>"Still lost at the end"</dt><dd>"{found.lost_at_end} of {@everyone.listeners}"</dd>
+    </div>
+  </dl>
 }
 
 view Cost(title: Str, section: SectionFindings, listeners: Int) {

@@ -1,0 +1,124 @@
+// The sections that cost the most, and those that brought people back.
+import fields
+import extra/data_table
+import ../../share/findings { Findings, SectionFindings }
+import ../../share/outline { Section }
+import ./chart { percent }
+import ./talk_parts { time_span }
+
+data Row { position: Size, rank: Int, title: Text, minutes_missed: Int, listeners_lost: Int }
+
+Row is fields.Fields
+
+// `chosen` is the section that's shaded in the chart.
+pub view Ranking(sections: [Section], found: Findings, chosen: Size?, on.choose: Size) {
+  live costly = found.ranking.filter(section => section.minutes_missed > 0)
+  live rows = @costly.map(section => Row {
+    position: section.position,
+    rank: section.rank,
+    title: sections[section.position].title,
+    minutes_missed: section.minutes_missed,
+    listeners_lost: section.listeners_lost,
+  })
+
+  live columns = [
+    data_table.column("rank", "Rank", width: 80, cell_class: "wide-only"),
+    data_table.column("title", "Section", sortable: false, cell_class: "wrap"),
+    data_table.column("listeners_lost", "Listeners lost"),
+    data_table.column("minutes_missed", "Minutes missed"),
+  ]
+
+  live table = data_table.table(
+    @rows,
+    row => "{row.position}",
+    @columns,
+    default_sort: "rank",
+    is_paged: false,
+  )
+
+  <data_table.Table table={@table} label="Ranking" empty="No section lost anyone." class="ranking">
+    view cell(row, field) {
+      section = @costly.first_where(it => it.position == row.position) else return
+      match field {
+        "title" => <SectionCell
+          sections={sections}
+          section={section}
+          is_chosen={chosen == row.position}
+          on.click={on.choose(row.position)}
+        />
+        "minutes_missed" => <CostBar section={section} most={@costly[0].minutes_missed}/>
+        else => "{@table.cell_text(row, field)}"
+      }
+    }
+  </data_table.Table>
+}
+
+view SectionCell(sections: [Section], section: SectionFindings, is_chosen: Bool, on.click) {
+  live reasons = section.reasons.map(given => "{given.reason.label} ({given.count})")
+
+  <div class="section">
+    <button class="plain" class.chosen={is_chosen} aria-pressed={is_chosen} on.click={on.click()}>
+      {sections[section.position].title}
+    </button>
+    <small class="muted">
+      "Section {section.position + 1}, {time_span(sections, section.position)}"
+    </small>
+    if not @reasons.is_empty() { <small class="reasons">{@reasons.join(" · ")}</small> }
+  </div>
+}
+
+// The bar is split between the groups, if those are shown.
+view CostBar(section: SectionFindings, most: Int) {
+  <div class="cost">
+    <span class="track">
+      if section.outsider_minutes is some(of_outsiders) {
+        <BarPart group="specialists" minutes={section.minutes_missed - of_outsiders} most={most}/>
+        <BarPart group="outsiders" minutes={of_outsiders} most={most}/>
+      } else {
+        <BarPart group="listeners" minutes={section.minutes_missed} most={most}/>
+      }
+    </span>
+    <b>"{section.minutes_missed}"</b>
+  </div>
+}
+
+view BarPart(group: Literal, minutes: Int, most: Int) {
+  live label = "{minutes} min missed by {group}"
+
+  if minutes > 0 {
+    <span
+      class={group}
+      style.width="{percent(minutes, most)}%"
+      role="img"
+      aria-label={@label}
+      data-tip={@label}
+    ></span>
+  }
+}
+
+pub view Recoveries(sections: [Section], found: Findings) {
+  live helpful = found.ranking
+    .filter(section => section.listeners_back > 0)
+    .sorted_by(section => (-section.listeners_back, section.position))
+
+  if @helpful.is_empty() {
+    <p class="empty">
+      if found.lost_at_end == 0 {
+        "Nobody needed bringing back."
+      } else {
+        "Nobody who got lost came back."
+      }
+    </p>
+  }
+  <ol class="list recoveries">
+    for section in @helpful {
+      <li>
+        <div>
+          {sections[section.position].title}
+          <small>"Section {section.position + 1}, {time_span(sections, section.position)}"</small>
+        </div>
+        <span class="badge success">"{section.listeners_back} came back"</span>
+      </li>
+    }
+  </ol>
+}
