@@ -3,13 +3,14 @@
 //
 //     specialists   nothing;  5–7 and 19–20
 //     outsiders     3–20;  6–12;  6–10
-import test_tabs { BrowserTab, css, in_row }
+import test_tabs { BrowserTab, css, in_row, open_tab }
 import server/scenarios
 import ../share/findings { sample_reports }
 import ../share/report { Report }
-import ./account { joined }
+import ./account { join_by_form, joined }
 import ./main { play }
 import ./results { finished_talk }
+import ./stages { opened_talk }
 
 with scenarios, test_tabs
 
@@ -115,5 +116,27 @@ test "the sections that brought people back are listed, with the most helpful fi
   play(() => {
     expect speakers_tab(sample_reports()).texts(css(".recoveries li"))
       == ["Results Section 3, 10–18 min 2 came back", "Braiding Section 2, 4–10 min 1 came back"]
+  })
+}
+
+test "a visitor with a talk's link sees only a made-up chart, and signs in to reach the talk" {
+  play(() => {
+    id = opened_talk(joined("ann"))
+    tab = open_tab("/talks/{id}")
+    expect tab.has_text(css("figcaption"), "a made-up talk")
+    expect not tab.received_text().contains("Braiding")
+    join_by_form(tab, "bo")
+    expect tab.is_visible("Where did you lose the thread?")
+  })
+}
+
+test "someone who has no talks yet can look at an example" {
+  play(() => {
+    tab = joined("ann").open_tab("/")
+    tab.click("See an example")
+    expect tab.has_text(
+      css("figcaption"),
+      "“Chern–Simons action” lost 5 of 12 listeners, who missed 62 min",
+    )
   })
 }

@@ -20,7 +20,8 @@ view HomeScreen() at "/" in Shell {
   <section id="mine">
     <h2>"Your talks"</h2>
     <TalkCards talks={@overview.mine}>
-      "Giving a practice talk? List its sections, and find out where people lose the thread."
+      "Giving a practice talk? List its sections, and find out where people lose the thread. "
+      <a href="/example">"See an example"</a>
     </TalkCards>
   </section>
   if not @overview.reported_on.is_empty() {
@@ -34,7 +35,7 @@ view HomeScreen() at "/" in Shell {
 // `children` is what to say if there are no talks.
 view TalkCards(talks: [Talk], children: view()) {
   if talks.is_empty() {
-    <p class="empty">children()</p>
+    <div class="empty"><p>children()</p></div>
   } else {
     <ul class="talk-cards">
       for talk in talks { <TalkCard talk={talk}/> }
