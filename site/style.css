@@ -15,6 +15,7 @@
   --lost-hatch: repeating-linear-gradient(135deg, var(--lost) 0 5px, color-mix(in srgb, var(--lost) 75%, white) 5px 7px);
 }
 h1, h2, h3 { overflow-wrap: anywhere }
+h2 { font: 600 1.3rem/1.25 var(--font-heading) }
 .brand { font-family: var(--font-heading) }
 .short-form { max-width: 28rem }
 
@@ -38,6 +39,7 @@ fieldset[name=code] { display: contents }
   font-size: .75rem;
   font-weight: 600;
 }
+.sections > li { align-items: center }
 .sections > li > div { flex: 1; min-width: 0; overflow-wrap: anywhere }
 .outline-form { max-width: 46rem }
 
@@ -48,5 +50,5 @@ fieldset[name=code] { display: contents }
   .with-aside > * { grid-area: 1 / 1 }
   .with-aside > aside { grid-area: 1 / 2 }
 }
-.with-aside aside > header { justify-content: space-between }
+.with-aside aside > header { justify-content: space-between; margin: 0 }
 .ranking tr:has(.chosen) { --row-background: color-mix(in srgb, var(--lost) 8%, var(--card)) }

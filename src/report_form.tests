@@ -108,7 +108,7 @@ test "a listener's stretches are read back in words, and each can have a reason"
     expect tab.has_text(css(".tally"), "you followed the whole talk")
     for minute in [0, 6, 7, 8, 9, 19] { tab.click(cell(minute)) }
     expect tab.texts(css(".stretches p")) == [
-      "Lost at the start of “Motivation”, and back 1 min into “Motivation”.",
+      "Lost at the start of “Motivation”, and back 1 min later.",
       "Lost 2 min into “Braiding”, and back at the start of “Results”.",
       "Lost 1 min into “Outlook”, until the end.",
     ]

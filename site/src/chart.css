@@ -5,7 +5,7 @@
 .outsiders { --series: var(--outsiders) }
 
 .legend { grid-column: 1 / -1; display: flex; flex-wrap: wrap; gap: .25rem 1.5rem; margin-bottom: 1.1rem }
-.legend p { flex: 1 1 16rem; min-width: 0; overflow: hidden; text-overflow: ellipsis; white-space: nowrap }
+.legend p { flex: 1 1 12rem; min-width: 0; margin: 0; overflow: hidden; text-overflow: ellipsis; white-space: nowrap }
 .legend ul { display: flex; flex-wrap: wrap; gap: .25rem 1rem; margin: 0; padding: 0; list-style: none }
 .legend li { display: flex; align-items: center; gap: .4rem; margin: 0; white-space: nowrap }
 .legend li::before { content: ""; width: 1.3rem; border-top: 3px solid var(--series) }

@@ -1,4 +1,4 @@
-figure { margin: 0 }
+figure { margin: 1.75rem 0 2.25rem; scroll-margin-top: 4.5rem }
 figcaption { color: var(--foreground); font-size: inherit; text-align: start; overflow-wrap: anywhere }
 
 .swatch {

@@ -38,9 +38,7 @@ pub view FindingsView(sections: [Section], found: Findings) {
     <div class="stack">
       <hgroup>
         <h2>"What cost the most"</h2>
-        <p>
-          "A section is charged with every minute that its listeners missed, from when they got lost in it until they came back."
-        </p>
+        <p>"Each section is charged with all that was missed by those who got lost in it."</p>
       </hgroup>
       <Ranking
         sections={sections}

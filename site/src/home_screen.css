@@ -1,3 +1,6 @@
+section { border-top: 0; padding-top: 0 }
+h2 { margin-bottom: .75rem }
+
 .talk-cards {
   display: grid;
   grid-template-columns: repeat(auto-fill, minmax(min(19rem, 100%), 1fr));
@@ -11,8 +14,8 @@
 .card:hover { border-color: var(--ring) }
 .card a { color: inherit; text-decoration: none }
 .card a::after { content: ""; position: absolute; inset: 0 }
-.card h3 { font-size: 1.2rem; line-height: 1.3 }
-.card p { font-size: .875rem }
+.card h3 { margin: 0; font: 600 1.25rem/1.25 var(--font-heading) }
+.card p { margin: 0; font-size: .875rem }
 
 /* The talk's sections, drawn to scale. */
 .strip { display: flex; gap: 2px; margin-top: auto; padding-block: .6rem .4rem }

@@ -1,4 +1,5 @@
 aside { display: grid; gap: .85rem; justify-items: start }
+aside > * { margin: 0 }
 .count { font: 600 2rem/1 var(--font-heading) }
 
 .seats { display: flex; flex-wrap: wrap; gap: .35rem }

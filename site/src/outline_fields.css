@@ -1,16 +1,19 @@
 .heading-fields { display: grid; grid-template-columns: 1fr 11rem; gap: 1rem }
 fieldset { display: grid; gap: .75rem; min-width: 0 }
+legend { font: 600 1.3rem var(--font-heading) }
+fieldset p { margin: 0 }
 
 .section-fields {
   flex: 1;
   display: grid;
   grid-template-columns: auto minmax(0, 1fr) 5.5rem auto;
-  align-items: baseline;
+  align-items: start;
   gap: .5rem;
   min-width: 0;
 }
 .section-fields input { width: 100%; min-width: 0 }
-.section-fields button { align-self: start }
+.section-fields > :global(.section-number) { margin-top: .2rem }
+.unit { padding-inline-end: .35rem; color: var(--muted-foreground) }
 
 @media (max-width: 40rem) {
   .heading-fields { grid-template-columns: 1fr }

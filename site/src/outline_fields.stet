@@ -100,7 +100,7 @@ view SectionFields(edit section: Draft<Section>, position: Int, is_only: Bool, o
           required
           on.keydown.enter.prevent={on.next()}
         />
-        "min"
+        <span class="unit">"min"</span>
       </span>
     </div>
     <button

@@ -6,7 +6,7 @@ import ../../share/outline { Section }
 import ./chart { percent }
 import ./talk_parts { time_span }
 
-data Row { position: Size, rank: Int, title: Text, minutes_missed: Int, listeners_lost: Int }
+data Row { position: Size, title: Text, minutes_missed: Int, listeners_lost: Int }
 
 Row is fields.Fields
 
@@ -15,24 +15,22 @@ pub view Ranking(sections: [Section], found: Findings, chosen: Size?, on.choose:
   live costly = found.ranking.filter(section => section.minutes_missed > 0)
   live rows = @costly.map(section => Row {
     position: section.position,
-    rank: section.rank,
     title: sections[section.position].title,
     minutes_missed: section.minutes_missed,
     listeners_lost: section.listeners_lost,
   })
 
   live columns = [
-    data_table.column("rank", "Rank", width: 80, cell_class: "wide-only"),
     data_table.column("title", "Section", sortable: false, cell_class: "wrap"),
-    data_table.column("listeners_lost", "Listeners lost"),
-    data_table.column("minutes_missed", "Minutes missed"),
+    data_table.column("listeners_lost", "Listeners lost", width: 130),
+    data_table.column("minutes_missed", "Minutes missed", width: 220),
   ]
 
   live table = data_table.table(
     @rows,
     row => "{row.position}",
     @columns,
-    default_sort: "rank",
+    default_sort: "-minutes_missed",
     is_paged: false,
   )
 
@@ -51,12 +49,19 @@ pub view Ranking(sections: [Section], found: Findings, chosen: Size?, on.choose:
       }
     }
   </data_table.Table>
+  if found.groups is not none and not @costly.is_empty() {
+    <p class="key muted">
+      <span class="specialists">"Missed by specialists"</span>
+      <span class="outsiders">"Missed by outsiders"</span>
+    </p>
+  }
 }
 
 view SectionCell(sections: [Section], section: SectionFindings, is_chosen: Bool, on.click) {
   live reasons = section.reasons.map(given => "{given.reason.label} ({given.count})")
 
   <div class="section">
+    <span class="rank" aria-label="Rank {section.rank}">"{section.rank}"</span>
     <button class="plain" class.chosen={is_chosen} aria-pressed={is_chosen} on.click={on.click()}>
       {sections[section.position].title}
     </button>

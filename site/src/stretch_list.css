@@ -1,5 +1,5 @@
-.tally { font-weight: 500 }
-ul { display: grid; gap: .75rem; margin: 0; padding: 0; list-style: none }
+.tally { margin: 0; font-weight: 600 }
+ul { display: grid; gap: 1rem; margin: 0; padding: 0; list-style: none }
 ul:empty { display: none }
 
 li {
@@ -11,5 +11,6 @@ li {
   border-inline-start: 3px solid var(--lost);
   overflow-wrap: anywhere;
 }
+li p { margin: 0 }
 li small { display: block }
 select { grid-column: 1 / -1; width: 100% }

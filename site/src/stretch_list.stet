@@ -14,6 +14,10 @@ fn story(sections: [Section], stretch: Stretch) -> Text {
   // The speaker can shorten the talk under marks that haven't been sent yet.
   lost = place(sections, stretch.from) else "after the end"
   back = place(sections, stretch.to) else return "Lost {lost}, until the end."
+  if section_at(sections, stretch.from) == section_at(sections, stretch.to) {
+    return "Lost {lost}, and back {stretch.length()} min later."
+  }
+
   "Lost {lost}, and back {back}."
 }
 
