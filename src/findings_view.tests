@@ -140,3 +140,16 @@ test "someone who has no talks yet can look at an example" {
     )
   })
 }
+
+test "the curves can be downloaded, with a row for each minute" {
+  play(() => {
+    tab = speakers_tab(sample_reports())
+    tab.click("Download as CSV")
+    rows = tab.downloads()[0].text().lines().map(line => Text(line.trim()))
+    expect rows.size == 21
+    expect rows[0].ends_with(
+      "minute,section,everyone_following,everyone_total,specialists_following,specialists_total,outsiders_following,outsiders_total"
+    )
+    expect rows[7] == "6,Braiding,1,5,1,2,0,3" and rows[20] == "19,Outlook,3,5,1,2,2,3"
+  })
+}

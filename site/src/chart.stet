@@ -2,15 +2,16 @@
 import ../../share/findings { Curve, Findings, SectionFindings }
 import ../../share/outline { Section, length_of, section_at, start_of }
 
-table Series  | label: Str    | class: Literal {
-  everyone    | "Everyone"    | "everyone"
-  specialists | "Specialists" | "specialists"
-  outsiders   | "Outsiders"   | "outsiders"
+pub table Series | label: Str    | class: Literal {
+  everyone       | "Everyone"    | "everyone"
+  specialists    | "Specialists" | "specialists"
+  outsiders      | "Outsiders"   | "outsiders"
 }
 
-data Line { key series: Series, curve: Curve }
+pub data Line { key series: Series, curve: Curve }
 
-fn lines_of(found: Findings) -> List<Line> {
+// The curves that there are to draw, with everyone's first.
+pub fn lines_of(found: Findings) -> List<Line> {
   var lines: List<Line> = [Line { series: :everyone, curve: found.everyone }]
   if found.groups is some(groups) {
     lines.push(Line { series: :specialists, curve: groups.specialists })

@@ -10,3 +10,4 @@ figcaption { color: var(--foreground); font-size: inherit; text-align: start; ov
   background: color-mix(in srgb, var(--lost) 45%, transparent);
   vertical-align: -.05em;
 }
+h2 { margin: 0 }

@@ -1,7 +1,10 @@
 // What a closed talk's reports add up to.
+import browser
+import icons { Icon }
 import ../../share/findings { Findings, SectionFindings }
 import ../../share/outline { Section }
 import ./chart { Chart, average_percent, percent }
+import ./curves_csv { curves_csv }
 import ./ranking { Ranking, Recoveries }
 
 pub view FindingsView(sections: [Section], found: Findings) {
@@ -15,7 +18,17 @@ pub view FindingsView(sections: [Section], found: Findings) {
 
   <Summary found={found}/>
   <figure id="curves" class="card stack">
-    <h2>"Who was still following"</h2>
+    <div class="row">
+      <h2>"Who was still following"</h2>
+      <button
+        class="ghost small end"
+        aria-label="Download as CSV"
+        on.click={Files.download(File([curves_csv(sections, found)], "curves.csv"))}
+      >
+        <Icon name={icons.download}/>
+        "CSV"
+      </button>
+    </div>
     <Chart sections={sections} found={found} shaded={@shaded} on.choose={@chosen = value}/>
     <figcaption role="status">
       if @shaded is some(section) {
