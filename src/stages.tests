@@ -1,7 +1,7 @@
 import calls { ExportCall }
 import tasks
 import test_tabs { css }
-import server/scenarios { TestClient, becomes_true }
+import server/scenarios { TestClient, becomes_true, wait }
 import ../share/outline { Title, sample_outline }
 import ./account { joined, signed_in }
 import ./main { play }
@@ -174,5 +174,23 @@ test "when reports race with the close, just those that were accepted are counte
       accepted = replies.count(reply => reply.status() == 200) - 1
       expect ann.send(Server.talks.get(id)).my_part == :speaker(5 + accepted)
     })
+  })
+}
+
+test "rehearsing again starts a new draft from the outline, dated today" with test_tabs {
+  play(() => {
+    ann = joined("ann")
+    id = opened_talk(ann)
+    _ = audience_of(id, 1)
+    wait(72h)
+    tab = ann.open_tab("/talks/{id}")
+    tab.click("Rehearse again")
+    tab.type("Title of section 2", "Braiding, gently")
+    tab.click("Save")
+    expect tab.is_visible("ann · Mar 4, 2027 · 20 min") and tab.is_visible("Braiding, gently")
+
+    tab.click("Talks")
+    expect tab.texts(css("#mine .status")) == ["Draft", "Open, with 1 report"]
+    expect ann.send(Server.talks.get(id)).outline == sample_outline()
   })
 }

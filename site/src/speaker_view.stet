@@ -1,8 +1,11 @@
 // A talk, as its speaker sees it at each stage.
 import calls
 import icons { Icon }
+import locale
 import router
 import widgets/dialog
+import widgets/toasts
+import ../../share/outline { Outline }
 import ../../share/report { min_reports }
 import ../../src/results
 import ../../src/stages { Standing }
@@ -22,6 +25,8 @@ pub view SpeakerView(talk: Talk, report_count: Int) {
     <div class="row">
       if report_count == 0 {
         <a class="button ghost" href="/talks/{talk.id}/edit"><Icon name={icons.pencil}/>"Edit"</a>
+      } else {
+        <RehearseAgainButton outline={talk.outline}/>
       }
       <DeleteButton standing={@standing}/>
     </div>
@@ -47,6 +52,22 @@ view Results(talk: Talk) {
   } else {
     <div class="skeleton" style.height="28rem" aria-busy="true"></div>
   }
+}
+
+// An outline is fixed once it has reports, so the next attempt starts from a copy.
+view RehearseAgainButton(outline: Outline) {
+  <button
+    class="ghost"
+    on.click={
+      date = locale.local_date(Clock.now()) else outline.date
+      id = await Server.talks.create(Outline { ..outline, date })
+      router.push("/talks/{id}/edit")
+      toasts.show("This is a new draft. The earlier talk keeps its reports.")
+    }
+  >
+    <Icon name={icons.repeat}/>
+    "Rehearse again"
+  </button>
 }
 
 view DeleteButton(standing: Standing) {
