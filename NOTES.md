@@ -31,6 +31,7 @@ Findings
 
 ## Other rules that a user would notice
 - Time is counted in whole minutes. A talk has 1 to 40 sections, of 1 to 60 minutes each, and lasts at most 180.
+- The stopwatch rounds each section's end to the nearest minute, and still gives every section 1 to 60.
 - A talk's date is only a label. Reports are taken from when the speaker opens the talk until they close it.
 - Everyone who is signed in sees the open talks. A closed one is listed only for its speaker and those who reported, though its link still works.
 - A report with no stretches says "I followed all of it", and counts toward the five.

@@ -74,3 +74,28 @@ test "an edit doesn't silently overwrite one from another device" {
     expect ann.send(Server.talks.get(id)).outline.title == "Bosons"
   })
 }
+
+test "the stopwatch fills in how long each section took" {
+  play(() => {
+    ann = joined("ann")
+    tab = ann.open_tab("/talks/{ann.send(Server.talks.create(sample_outline()))}/edit")
+    tab.click("Time it as I speak")
+    wait(65s)
+    tab.click("Next: Braiding")
+    tab.click("Back a section")
+    wait(65s)
+    tab.click("Next: Braiding")
+    wait(185500ms)
+    tab.press("escape")
+    expect tab.texts(css("[role=timer]")) == ["3:05"] and tab.is_visible("5:15 since you began")
+
+    tab.click("Next: Results")
+    wait(20s)
+    tab.click("Next: Outlook")
+    wait(4m)
+    tab.click("Finish")
+    tab.click("Save")
+    expect tab.texts(css(".sections li"))
+      == ["1 Motivation 0–2 min", "2 Braiding 2–5 min", "3 Results 5–6 min", "4 Outlook 6–10 min"]
+  })
+}

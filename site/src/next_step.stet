@@ -20,7 +20,7 @@ pub view NextStep(standing: Standing, report_count: Int) {
 view WhileDraft(id: Str) {
   <h2>"A draft that only you can see"</h2>
   <p>
-    "Once you've given the talk, check that the times match how it went. They're fixed when the first report comes in."
+    "Before you open it, make the times match how the talk went. They're fixed when the first report comes in, and Edit has a stopwatch to help."
   </p>
   <button class="primary" on.click={await Server.stages.open(id)}>"Open for reports"</button>
 }

@@ -2,8 +2,10 @@
 import editing { Draft }
 import icons { Icon }
 import extra/sortable { Sortable }
-import ../../share/outline { Outline, Section, max_sections }
+import widgets/toasts
+import ../../share/outline { Outline, Section, SectionMinutes, max_sections }
 import ./layout { Field }
+import ./stopwatch { Stopwatch }
 import ./talk_parts { SectionNumber }
 
 const usual_minutes = 5
@@ -70,9 +72,37 @@ pub view OutlineFields(edit outline: Draft<Outline>) {
         <Icon name={icons.plus}/>
         "Add a section"
       </button>
+      <TimingButton outline={edit @outline}/>
       <output class="end muted">"{@total} min in all"</output>
     </div>
   </fieldset>
+}
+
+view TimingButton(edit outline: Draft<Outline>) {
+  var is_timing = false
+
+  fn use_times(lengths: [SectionMinutes]) {
+    @is_timing = false
+
+    // An edit from another device may have removed a section meanwhile.
+    for position in 0..min(lengths.size, @outline.sections.size) {
+      @outline.sections[position].minutes.set(lengths[position])
+    }
+
+    toasts.show("The times are filled in. Save to keep them.")
+  }
+
+  <button type="button" class="ghost" on.click={@is_timing = true}>
+    <Icon name={icons.timer}/>
+    "Time it as I speak"
+  </button>
+  if @is_timing {
+    <Stopwatch
+      titles={@outline.sections.map(section => Text(section.title.text()))}
+      on.finish={use_times(value)}
+      on.cancel={@is_timing = false}
+    />
+  }
 }
 
 view SectionFields(edit section: Draft<Section>, position: Int, is_only: Bool, on.next, on.remove) {

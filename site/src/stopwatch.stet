@@ -1,0 +1,63 @@
+// Times each section while the talk is given, since every figure rests on those times.
+import widgets/dialog
+import ../../share/outline { SectionMinutes }
+
+// `ends` has the time from the start of the talk to the end of each section. It's those that are
+// rounded, and not the lengths, so that the errors don't add up.
+fn whole_minutes(ends: [Duration]) -> List<SectionMinutes> {
+  var lengths = List<SectionMinutes>(), counted = 0
+  for end in ends {
+    nearest_minute = (end + 30s).ms() / 1m.ms()
+    length = SectionMinutes((nearest_minute - counted).clamp(1, 60))
+    lengths.push(length)
+    counted += length
+  }
+
+  lengths
+}
+
+fn clock_face(time: Duration) -> Text {
+  seconds = max(time.ms(), 0) / 1000
+  "{seconds / 60}:{(seconds % 60).zero_pad(2)}"
+}
+
+// It starts as soon as it's drawn. `on.finish` gets the length of each of the `titles`.
+pub view Stopwatch(titles: [Text], on.finish: List<SectionMinutes>, on.cancel) {
+  // This goes by the time of day, which keeps running while a phone sleeps.
+  var started = Clock.now()
+  var elapsed = 0s
+  var ends = List<Duration>()
+  live current = @ends.size
+
+  task tick {
+    loop {
+      await sleep(1s)
+      @elapsed = Clock.now() - @started
+    }
+  }
+
+  fn end_section() {
+    @elapsed = Clock.now() - @started
+    @ends.push(@elapsed)
+    if @ends.size >= titles.size { on.finish(whole_minutes(@ends)) }
+  }
+
+  // Escape does nothing, since a stray press would lose the whole run.
+  <dialog.AlertDialog aria-label="Stopwatch" on.close={}>
+    <div class="stopwatch">
+      <p class="muted">"Section {@current + 1} of {titles.size}"</p>
+      <h2>{titles.get(@current) else ""}</h2>
+      <p role="timer">{clock_face(@elapsed - (@ends.last() else 0s))}</p>
+      <p class="muted">"{clock_face(@elapsed)} since you began"</p>
+      <button type="button" class="primary" autofocus on.click={end_section()}>
+        if titles.get(@current + 1) is some(next) { "Next: {next}" } else { "Finish" }
+      </button>
+      <div class="row">
+        <button type="button" class="ghost" disabled={@current == 0} on.click={_ = @ends.pop()}>
+          "Back a section"
+        </button>
+        <button type="button" class="ghost" on.click={on.cancel()}>"Discard this run"</button>
+      </div>
+    </div>
+  </dialog.AlertDialog>
+}
