@@ -99,3 +99,19 @@ test "the stopwatch fills in how long each section took" {
       == ["1 Motivation 0–2 min", "2 Braiding 2–5 min", "3 Results 5–6 min", "4 Outlook 6–10 min"]
   })
 }
+
+test "an unsaved outline outlasts a reload, but not Cancel" {
+  play(() => {
+    tab = joined("ann").open_tab("/new")
+    tab.type("Title of section 1", "Motivation")
+    tab.click("Add a section")
+    tab.type("Title of section 2", "Braiding")
+    wait(2s)
+    tab.reload()
+    expect tab.value("Title of section 2") == "Braiding"
+
+    tab.click("Cancel")
+    tab.click("New talk")
+    expect tab.value("Title of section 1") == "" and tab.is_visible("5 min in all")
+  })
+}

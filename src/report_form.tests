@@ -166,3 +166,18 @@ test "if the speaker shortens the talk meanwhile, the listener is told and can m
     expect saved_report(bo, id)?.stretches == spans([(5, 6)])
   })
 }
+
+test "marks that haven't been sent outlast a reload, and a missing answer is pointed out" {
+  play(() => {
+    (bo, id, tab) = listening()
+    for minute in [5, 6] { tab.click(cell(minute)) }
+    tab.click("Send report")
+    expect saved_report(bo, id) is none and tab.is_focused("Yes, I'm a specialist")
+    wait(2s)
+    tab.reload()
+    expect marked_minutes(tab) == [5, 6]
+    tab.click("No, I'm an outsider")
+    tab.click("Send report")
+    expect saved_report(bo, id)?.stretches == spans([(5, 7)])
+  })
+}

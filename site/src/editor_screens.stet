@@ -1,4 +1,5 @@
 // The screens where a speaker lists a talk's sections.
+import drafts
 import editing { Draft }
 import locale
 import router
@@ -29,9 +30,18 @@ view NewTalkScreen() at "/new" in Shell {
     }
   >
     <OutlineFields outline={edit @draft}/>
+    <drafts.Autosave name="outline"/>
     <footer>
       <button class="primary">"Save draft"</button>
-      <button type="button" on.click={router.push("/")}>"Cancel"</button>
+      <button
+        type="button"
+        on.click={
+          form.reset()
+          router.push("/")
+        }
+      >
+        "Cancel"
+      </button>
     </footer>
   </form>
 }
@@ -52,9 +62,18 @@ view EditTalkScreen(id: Text) at "/talks/{id}/edit" in Shell {
     }
   >
     <OutlineFields outline={edit @draft}/>
+    <drafts.Autosave name="outline"/>
     <footer>
       <button class="primary">"Save"</button>
-      <button type="button" on.click={router.push("/talks/{id}")}>"Cancel"</button>
+      <button
+        type="button"
+        on.click={
+          form.reset()
+          router.push("/talks/{id}")
+        }
+      >
+        "Cancel"
+      </button>
     </footer>
   </form>
 }

@@ -1,5 +1,6 @@
 // The form in which a listener writes their report, or changes it.
 import calls
+import drafts
 import editing { Draft }
 import widgets/dialog
 import widgets/toasts
@@ -51,6 +52,7 @@ pub view ReportForm(id: Str, outline: Outline, saved: Report?) {
         marks={@marks}
         on.mark={@draft.stretches.set(value)}
       />
+      <drafts.Autosave name="report"/>
       <div class="row">
         <button class="primary">
           if saved is none { "Send report" } else { "Save changes" }
