@@ -28,7 +28,7 @@ test "each curve steps where its listeners got lost and came back" {
     expect path_of(tab, ".curve.specialists") == "M0 0H5V50H7V0H19V50H20"
     expect path_of(tab, ".curve.outsiders") == "M0 0H3V33H6V100H10V67H12V33H20"
     expect path_of(tab, ".curve.everyone") == "M0 0H3V20H5V40H6V80H7V60H10V40H12V20H19V40H20"
-    expect tab.texts(css(".axis small")) == ["0", "4", "10", "18", "20 min"]
+    expect tab.texts(css(".axis small")) == ["0", "4", "10", "18", "20"]
   })
 }
 

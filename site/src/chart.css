@@ -5,7 +5,7 @@
 .outsiders { --series: var(--outsiders) }
 
 .legend { grid-column: 1 / -1; display: flex; flex-wrap: wrap; gap: .25rem 1.5rem; margin-bottom: 1.1rem }
-.legend p { flex: 1 1 12rem; min-width: 0; margin: 0; overflow: hidden; text-overflow: ellipsis; white-space: nowrap }
+.legend p { flex: 1 1 12rem; min-width: 0; max-width: none; margin: 0; overflow: hidden; text-overflow: ellipsis; white-space: nowrap }
 .legend ul { display: flex; flex-wrap: wrap; gap: .25rem 1rem; margin: 0; padding: 0; list-style: none }
 .legend li { display: flex; align-items: center; gap: .4rem; margin: 0; white-space: nowrap }
 .legend li::before { content: ""; width: 1.3rem; border-top: 3px solid var(--series) }
@@ -38,7 +38,7 @@ path { vector-effect: non-scaling-stroke }
 .curve.outsiders { stroke-dasharray: 7 4 }
 
 /* Each section is as wide as its part of the plot, and drops the words that don't fit. */
-.axis { grid-column: 2; position: relative; display: flex; margin-top: .5rem }
+.axis { grid-area: 3 / 2; position: relative; display: flex; margin-top: .5rem }
 .axis > div { flex-basis: 0; min-width: 0; container-type: inline-size }
 .axis button {
   display: block;
@@ -57,12 +57,15 @@ path { vector-effect: non-scaling-stroke }
 .axis button[aria-pressed=true] { background: color-mix(in srgb, var(--lost) 30%, transparent) }
 .axis span { display: block; overflow: hidden; text-overflow: ellipsis; white-space: nowrap }
 .axis small { color: var(--muted-foreground); font-size: .75rem }
-.axis > small { position: absolute; inset: auto 0 0 auto; padding-inline-start: 1rem; background: var(--card) }
+.axis > small { position: absolute; inset: auto 0 0 auto }
+.unit { grid-area: 3 / 1; align-self: end; color: var(--muted-foreground); font-size: .75rem; text-align: end }
 @container (max-width: 3.2rem) {
   .axis span { display: none }
   .axis button { padding-inline: 0; text-align: center }
 }
-@container (max-width: 1.1rem) { .axis small { visibility: hidden } }
+@container (max-width: 2.8rem) { .axis > div:last-of-type small { visibility: hidden } }
+@container (max-width: 1.3rem) { .axis small { visibility: hidden } }
+@container (max-width: .9rem) { .axis b { visibility: hidden } }
 @media (max-width: 40rem) {
   .axis button { height: 2rem; padding-inline: 0; text-align: center }
   .axis span { display: none }

@@ -88,6 +88,7 @@ pub view Chart(sections: [Section], found: Findings, shaded: SectionFindings?, o
         on.blur={@pointed = none}
       />
     </div>
+    <small class="unit">"min"</small>
     <SectionAxis sections={sections} chosen={shaded?.position} on.choose={on.choose(value)}/>
   </div>
 }
@@ -161,6 +162,6 @@ view SectionAxis(sections: [Section], chosen: Size?, on.choose: Size) {
         <small>"{start_of(sections, position)}"</small>
       </div>
     }
-    <small>"{length_of(sections)} min"</small>
+    <small>"{length_of(sections)}"</small>
   </div>
 }

@@ -1,6 +1,6 @@
 // A talk's sections, each with a cell for every minute, in which a listener marks what they missed.
 // They can tick a whole section, press a minute, or drag across several.
-import ../../share/outline { Section, start_of }
+import ../../share/outline { Section, length_of, start_of }
 import ../../share/stretches { Minute, Stretch, is_lost, join, without }
 import ./talk_parts { SectionNumber, time_span }
 
@@ -77,6 +77,7 @@ pub view Marker(sections: [Section], marks: List<Stretch>, on.mark: List<Stretch
           for minute in start..end {
             <MinuteCell
               minute={minute}
+              is_last={minute + 1 == length_of(sections)}
               is_lost={is_lost(@shown, minute)}
               tabindex={if minute == start { 0 } else { -1 }}
               on.pointerdown={if event.button == 0 { begin_drag(minute) }}
@@ -98,7 +99,7 @@ fn cell_under(event: PointerEvent, cell_count: Int) -> Int {
 }
 
 // Tab stops once in each section, and the arrow keys go from minute to minute.
-view MinuteCell(minute: Int, is_lost: Bool, ...button) {
+view MinuteCell(minute: Int, is_last: Bool, is_lost: Bool, ...button) {
   <button
     type="button"
     id="minute-{minute}"
@@ -106,7 +107,7 @@ view MinuteCell(minute: Int, is_lost: Bool, ...button) {
     aria-label="Lost from minute {minute} to {minute + 1}"
     aria-pressed={is_lost}
     on.keydown.left.prevent={if minute > 0 { Window.focus("minute-{minute - 1}") }}
-    on.keydown.right.prevent={Window.focus("minute-{minute + 1}")}
+    on.keydown.right.prevent={if not is_last { Window.focus("minute-{minute + 1}") }}
     ...
   ></button>
 }

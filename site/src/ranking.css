@@ -1,6 +1,6 @@
 .section {
   display: grid;
-  grid-template-columns: 2rem minmax(0, 1fr);
+  grid-template-columns: 2.25rem minmax(0, 1fr);
   gap: .1rem 0;
   justify-items: start;
   padding-block: .3rem;
