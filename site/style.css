@@ -44,7 +44,7 @@ fieldset[name=code] { display: contents }
 .outline-form { max-width: 46rem }
 
 /* A main column with a card beside it. On a phone they're stacked in the order of the markup. */
-.with-aside { max-width: none; display: grid; grid-template-columns: minmax(0, 1fr); gap: 1.5rem 2.5rem; align-items: start }
+.with-aside { display: grid; grid-template-columns: minmax(0, 1fr); gap: 1.5rem 2.5rem; align-items: start }
 @media (min-width: 56rem) {
   .with-aside { grid-template-columns: minmax(0, 1fr) 23rem }
   .with-aside > * { grid-area: 1 / 1 }

@@ -181,3 +181,21 @@ test "marks that haven't been sent outlast a reload, and a missing answer is poi
     expect saved_report(bo, id)?.stretches == spans([(5, 7)])
   })
 }
+
+test "marks from a phone don't silently replace those that were just sent from a laptop" {
+  play(() => {
+    (bo, id, laptop) = listening()
+    phone = bo.open_tab("/talks/{id}", browser: "phone")
+    for tab in [laptop, phone] { tab.click("No, I'm an outsider") }
+    laptop.click(cell(2))
+    phone.click(cell(12))
+    laptop.click("Send report")
+    wait(15s)
+    phone.click("Save changes")
+    expect phone.has_text(css("aside"), "This changed while you were editing.")
+    expect saved_report(bo, id)?.stretches == spans([(2, 3)])
+    phone.click("Keep mine")
+    phone.click("Save changes")
+    expect saved_report(bo, id)?.stretches == spans([(12, 13)])
+  })
+}

@@ -15,15 +15,7 @@ pub view ReportForm(id: Str, outline: Outline, saved: Report?) {
   live marks = @draft.stretches.value() else []
   live sections = calls.deciding_on(outline.sections)
 
-  <form
-    class="with-aside"
-    edits={edit @draft}
-    key={id}
-    on.submit={
-      await Server.reports.send(id, @sections.seen, form)
-      toasts.show("Thank you. Your report is saved.", kind: :success)
-    }
-  >
+  <div class="with-aside">
     <div class="stack">
       <hgroup>
         <h2>"Where did you lose the thread?"</h2>
@@ -38,32 +30,45 @@ pub view ReportForm(id: Str, outline: Outline, saved: Report?) {
         <h2>"Your report"</h2>
         <SaveStatus is_sent={saved is not none} is_changed={@draft.value() != saved}/>
       </header>
-      <fieldset>
-        <legend>"Do you work in this field?"</legend>
-        for choice in Background.all {
-          <label>
-            <input type="radio" value={choice} checked={edit @draft.background}/>
-            if choice is :specialist { "Yes, I'm a specialist" } else { "No, I'm an outsider" }
-          </label>
+      <form
+        edits={edit @draft}
+        key={id}
+        on.submit={
+          await Server.reports.send(id, @sections.seen, form)
+          toasts.show("Thank you. Your report is saved.", kind: :success)
         }
-      </fieldset>
-      <StretchList
-        sections={outline.sections}
-        marks={@marks}
-        on.mark={@draft.stretches.set(value)}
-      />
-      <drafts.Autosave name="report"/>
-      <div class="row">
-        <button class="primary">
-          if saved is none { "Send report" } else { "Save changes" }
-        </button>
-        if saved is not none { <WithdrawButton id={id} saved={saved}/> }
-      </div>
+      >
+        <BackgroundField background={edit @draft.background}/>
+        <StretchList
+          sections={outline.sections}
+          marks={@marks}
+          on.mark={@draft.stretches.set(value)}
+        />
+        <drafts.Autosave name="report"/>
+        <div class="row">
+          <button class="primary">
+            if saved is none { "Send report" } else { "Save changes" }
+          </button>
+          if saved is not none { <WithdrawButton id={id} saved={saved}/> }
+        </div>
+      </form>
       <small class="muted">
-        "The speaker never sees who reported. They get only curves and totals, after closing the talk with at least five reports. Until it's closed, you can change yours."
+        "The speaker isn't told who reported. They get only curves and totals, after closing the talk with at least five reports. Until it's closed, you can change yours."
       </small>
     </aside>
-  </form>
+  </div>
+}
+
+view BackgroundField(edit background: Draft<Background>) {
+  <fieldset>
+    <legend>"Do you work in this field?"</legend>
+    for choice in Background.all {
+      <label>
+        <input type="radio" value={choice} checked={edit @background}/>
+        if choice is :specialist { "Yes, I'm a specialist" } else { "No, I'm an outsider" }
+      </label>
+    }
+  </fieldset>
 }
 
 view SaveStatus(is_sent: Bool, is_changed: Bool) {
