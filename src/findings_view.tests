@@ -32,6 +32,18 @@ test "each curve steps where its listeners got lost and came back" {
   })
 }
 
+test "each section's label and boundary line up with its minutes" {
+  play(() => {
+    tab = speakers_tab(sample_reports())
+    plot = tab.bounding_box(css(".plot"))
+    labels = tab.bounding_boxes(css(".axis > div"))
+    expect labels.map(label => ((label.x - plot.x) / plot.width * 20.0).round())
+      == [0.0, 4.0, 10.0, 18.0]
+    expect tab.attribute(css(".plot svg"), "viewBox") == "0 0 20 100"
+    expect path_of(tab, ".boundary[d^='M10 ']") == "M10 0V100"
+  })
+}
+
 test "the legend gives averages, or the minute that the keys or the pointer are on" {
   play(() => {
     tab = speakers_tab(sample_reports())
@@ -56,6 +68,10 @@ test "the most costly section is shaded first, and the speaker can choose anothe
     tab.click("Shade the cost of 4, Outlook")
     expect tab.has_text(css("figcaption"), "“Outlook” lost 1 of 5 listeners, who missed 1 min")
     expect path_of(tab, ".charged") == "M19 40V20h1V40Z"
+
+    tab.click("Shade the cost of 2, Braiding")
+    expect path_of(tab, ".charged") is some(area)
+      and area.starts_with("M5 40V20h1V40ZM6 80V20h1V80Z")
 
     tab.click("Shade the cost of 3, Results")
     expect tab.is_visible("Nobody got lost in “Results”.")

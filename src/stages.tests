@@ -99,6 +99,9 @@ test "a speaker closes early, reopens, watches the fifth report come, and closes
 
     tab.click("Close without curves")
     expect tab.is_visible("Closed, with too few reports")
+    tab.click("Talks")
+    expect tab.texts(css("#mine .status")) == ["Closed, with too few reports"]
+    tab.click("Anyons")
     tab.click("Reopen for reports")
     _ = joined("bo").send(reporting(id, :outsider, []))
     expect becomes_true(15s, () => tab.is_visible("5 reports"))

@@ -136,7 +136,7 @@ view Plot(sections: [Section], lines: [Line], shaded: SectionFindings?, minute: 
     }
     for y in [0, 25, 50, 75, 100] { <path class="rule" d="M0 {y}H{@length}"/> }
     for position in 0..=sections.size {
-      <path class="rule" d="M{start_of(sections, position)} 0V100"/>
+      <path class="rule boundary" d="M{start_of(sections, position)} 0V100"/>
     }
     if minute is some(at) { <rect class="cursor" x={at} y="0" width="1" height="100"/> }
     for line in lines {
