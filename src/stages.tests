@@ -160,21 +160,18 @@ test "a report that arrives after the close is refused, and an earlier one is ke
 
 test "when reports race with the close, just those that were accepted are counted" {
   play(() => {
+    ann = joined("ann")
+    id = opened_talk(ann)
+    _ = audience_of(id, 5)
+    racers = ["bo", "cy", "di"].map(name => joined(name))
     simulate(only: [], () => {
-      ann = joined("ann")
-      id = opened_talk(ann)
-      _ = audience_of(id, 5)
-      racers = ["bo", "cy", "di"].map(name => joined(name))
       replies = tasks.map_index(4, i => {
-        if i == 2 {
-          ann.post_call(closing(id))
-        } else {
-          racers[min(i, 2)].post_call(reporting(id, :outsider, []))
-        }
+        if i == 0 { return ann.post_call(closing(id)) }
+        racers[i - 1].post_call(reporting(id, :outsider, []))
       })
 
-      expect replies[2].status() == 200
-      accepted = replies.count(reply => reply.status() == 200) - 1
+      expect replies[0].status() == 200
+      accepted = replies[1..].count(reply => reply.status() == 200)
       expect ann.send(Server.talks.get(id)).my_part == :speaker(5 + accepted)
     })
   })
