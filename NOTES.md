@@ -38,6 +38,6 @@ Findings
 - A listener can give each stretch a reason, from a fixed list, since free text would give its author away. A joined stretch keeps the earliest reason that was given in it.
 - A section brings someone back if the first minute that they followed again is in it, even if they got lost in that same section. A stretch that runs to the end credits no section.
 - Someone who gets lost twice in one section counts there as one listener, with the minutes of both stretches. The same goes for coming back.
-- Sections that cost the same share a rank, and are listed in the talk's order.
+- Sections that cost the same share a rank, and are listed in the talk's order. Those that lost nobody aren't listed.
 - An unsent report or an unsaved outline is kept on the device through a reload, until its author signs out.
 - If the outline changes while a listener is marking it, their report is refused until they've seen the new one.
