@@ -11,9 +11,12 @@ import ./talks
 with scenarios
 
 // The call that sends someone's first report on the sample talk.
+pub fn sending(id: Str, report: Report) -> ExportCall<Report?> {
+  Server.reports.send(id, Seen.of(sample_outline().sections), Edit<Report?>.of(none, report))
+}
+
 pub fn reporting(id: Str, background: Background, lost: [(Minute, Minute)]) -> ExportCall<Report?> {
-  report: Report? = Report { background, stretches: spans(lost) }
-  Server.reports.send(id, Seen.of(sample_outline().sections), Edit.of(none, report))
+  sending(id, Report { background, stretches: spans(lost) })
 }
 
 pub fn saved_report(listener: TestClient, id: Str) -> Report? {

@@ -1,25 +1,22 @@
-import calls { Edit, Seen }
+import calls { Seen }
 import server/scenarios { TestClient, anonymous, kill, start }
 import server/two_worlds
 import ../share/findings { sample_reports }
-import ../share/outline { sample_outline }
 import ../share/report { Report }
+import ../share/stretches { Stretch }
 import ./account { joined, signed_in }
 import ./main { play }
-import ./reports { reporting }
-import ./stages { audience_of, closing, opened_talk }
+import ./reports { reporting, saved_report, sending }
+import ./stages { Standing, audience_of, closing, opened_talk }
+import ./state { Stage }
+import ./talks
 
 with scenarios
 
 // Has a new listener send each of the reports on a new talk, closes it, and returns its id.
 pub fn finished_talk(speaker: TestClient, reports: [Report]) -> Text {
   id = opened_talk(speaker)
-  for number, report in reports {
-    change = Edit<Report?>.of(none, report)
-    sending = Server.reports.send(id, Seen.of(sample_outline().sections), change)
-    _ = joined("listener{number}").send(sending)
-  }
-
+  for number, report in reports { _ = joined("listener{number}").send(sending(id, report)) }
   speaker.send(closing(id))
   id
 }
@@ -96,5 +93,57 @@ test "after the close, nobody can tell which of two listeners sent which report"
 
     ann.send(closing(id))
     _ = ann.send(Server.results.get(id))
+  })
+}
+
+// The count is the same in both worlds. Bo joins before the rest of the audience and Cy after them,
+// and their report is unlike the others, so the order of the saved rows would tell them apart too.
+test "nobody can tell who reported, before or after the close" {
+  set_time_limit(5m)
+  (stage, count) = each((Stage.open, 5), (Stage.closed, 4), (Stage.closed, 5))
+  two_worlds.run(play, worlds => {
+    (ann, bo, admin) = (joined("ann"), joined("bo"), signed_in("admin"))
+    id = opened_talk(ann)
+    neighbor = copy audience_of(id, count - 1)[0]
+    cy = joined("cy")
+    report = Report {
+      background: :outsider,
+      stretches: [Stretch { from: 4, to: 12, reason: :notation }],
+    }
+
+    _ = worlds.secretly_either(
+      owner: bo,
+      outsiders: [copy ann, neighbor, admin, anonymous()],
+      () => bo.post_call(sending(id, report)),
+      () => cy.post_call(sending(id, report)),
+    )
+
+    if stage is :closed { ann.send(closing(id, has_enough_reports: count >= 5)) }
+    expect ann.send(Server.talks.get(id)).my_part == :speaker(count)
+    expect (ann.post_call(Server.results.get(id)).status() == 200)
+      == (stage is :closed and count >= 5)
+  })
+}
+
+// In the scenes above, two_worlds can't make up the arguments for a deletion.
+test "deleting a talk doesn't tell its speaker who had reported, or who had withdrawn" {
+  set_time_limit(5m)
+  two_worlds.run(play, worlds => {
+    (ann, bo, cy) = (joined("ann"), joined("bo"), joined("cy"))
+    id = opened_talk(ann)
+    report = bo.send(reporting(id, :outsider, [(3, 6)]))
+    _ = cy.send(reporting(id, :specialist, []))
+    _ = worlds.secretly_either(
+      owner: copy bo,
+      outsiders: [copy ann],
+      () => bo.post_call(Server.reports.withdraw(id, Seen.of(report))),
+      () => cy.post_call(Server.reports.withdraw(id, Seen.of(saved_report(cy, id)))),
+    )
+
+    _ = saved_report(bo, id)
+    standing = Standing { id, stage: :open, has_enough_reports: false }
+    expect ann.send(Server.stages.delete(Seen.of(Standing { ..standing, stage: :closed }))) fails e
+      and e.code == "changed_elsewhere"
+    ann.send(Server.stages.delete(Seen.of(standing)))
   })
 }
