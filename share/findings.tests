@@ -1,5 +1,6 @@
 // The sample talk's sections begin at minutes 0, 4, 10 and 18, and it ends at 20.
-import ./outline { sample_outline }
+import random
+import ./outline { SectionMinutes, sample_outline }
 import ./stretches { Minute, spans }
 
 const sections = sample_outline().sections
@@ -74,50 +75,175 @@ test "an audience that's all of one group still gets that group's curve" {
 }
 
 // ## Against a plain model
+// The model goes through each listener's minutes one by one, and calls none of the real code.
 
-type SampleMinute = Int where 0 <= it < 20
+// These are small, so that stretches often touch and sections often tie.
+type ShortSection = Int where 1 <= it <= 5
+type ShortTalk = List<ShortSection> where 1 <= it.size <= 8
 
-data Listener { background: Background, missed: List<SampleMinute> }
+// A mark begins at `place`, counting round the talk, and stops at the talk's end.
+data Mark { place: u8, minutes: ShortSection, reason: Reason? }
 
-fn Listener.has_missed(self, minute: Int) -> Bool { @missed.any(it => it == minute) }
+data Listener { background: Background, marks: List<Mark> }
 
-// Each minute is sent as a stretch of its own, so that all of the joining is left to the code.
-fn Listener.report(self) -> Report {
-  heard(@background, @missed.map(minute => (Minute(minute), Minute(minute + 1))))
+// The stretches are as they were marked, so all of the joining is left to the code.
+fn Listener.report(self, length: Int) -> Report {
+  marked = @marks.map(mark => {
+    from = Int(mark.place) % length
+    to = min(from + mark.minutes, length)
+    Stretch { from: Minute(from), to: Minute(to), reason: mark.reason }
+  })
+
+  Report { background: @background, stretches: marked }
 }
 
-fn plain_section(minute: Int) -> Int { [4, 10, 18, 20].count(end => end <= minute) }
+// `lost_in` is the section where their trouble began, or none if they were following.
+data PlainMinute { lost_in: Int?, reason: Reason? = none }
 
-// Walks back from each missed minute to where that trouble began.
-fn plain_cost(listener: Listener, position: Int) -> Int {
-  var cost = 0
-  for minute in 0..20 {
-    if not listener.has_missed(minute) { continue }
-    var first = minute
-    while listener.has_missed(first - 1) { first -= 1 }
-    if plain_section(first) == position { cost += 1 }
+data PlainListener { background: Background, minutes: List<PlainMinute> }
+
+// `section_of` has the section of each minute. A run of missed minutes holds its reason in the
+// first of them.
+fn plain_listener(section_of: [Int], report: Report) -> PlainListener {
+  var minutes = List.filled(section_of.size, PlainMinute { lost_in: none })
+  var began = 0
+  for minute in 0..section_of.size {
+    if not report.stretches.any(it => it.from <= minute < it.to) {
+      began = minute + 1
+      continue
+    }
+
+    minutes[minute].lost_in = section_of[began]
+    for stretch in report.stretches {
+      if stretch.from == minute and minutes[began].reason is none {
+        minutes[began].reason = stretch.reason
+      }
+    }
   }
 
-  cost
+  PlainListener { background: report.background, minutes }
 }
 
-fn plain_comes_back(listener: Listener, position: Int) -> Bool {
-  listener.missed.any(it => not listener.has_missed(it + 1) and plain_section(it + 1) == position)
+fn plain_curve(length: Size, listeners: [PlainListener]) -> Curve {
+  following =
+    List.filled_by(length, at => Int(listeners.count(it => it.minutes[at].lost_in is none)))
+  Curve { listeners: listeners.size, following }
 }
 
-test "the findings agree with a count of each listener's minutes" (listeners: List<Listener>) {
-  found = findings_for(listeners.map(listener => listener.report()))
+fn plain_cost(listeners: [PlainListener], position: Int) -> Int {
+  listeners.sum(it => Int(it.minutes.count(minute => minute.lost_in == position)))
+}
+
+fn plain_comes_back(section_of: [Int], listener: PlainListener, position: Int) -> Bool {
+  for at in 1..section_of.size {
+    (before, now) = (listener.minutes[at - 1], listener.minutes[at])
+    if before.lost_in is not none and now.lost_in is none and section_of[at] == position {
+      return true
+    }
+  }
+
+  false
+}
+
+fn plain_reasons(listeners: [PlainListener], position: Int) -> List<ReasonCount> {
+  here = listeners.flat_map(it => it.minutes.filter(minute => minute.lost_in == position))
+  var counts = List<ReasonCount>()
+  for count in reverse 1..=here.size {
+    for reason in Reason.all {
+      if here.count(it => it.reason == reason) == count {
+        counts.push(ReasonCount { reason, count })
+      }
+    }
+  }
+
+  counts
+}
+
+fn plain_findings(talk: [Section], reports: [Report]) -> Findings {
+  var section_of = List<Int>()
+  for position, section in talk { section_of.grow_by(section.minutes, position) }
+  length = section_of.size
+  listeners = reports.map(report => plain_listener(section_of, report))
+  specialists = listeners.filter(it => it.background is :specialist)
+  outsiders = listeners.filter(it => it.background is :outsider)
+  shows_groups = specialists.size != 1 and outsiders.size != 1
+
+  // Each possible cost is taken in turn, from the highest down.
+  var ranking = List<SectionFindings>()
+  costs = List.filled_by(talk.size, position => plain_cost(listeners, position))
+  for cost in reverse 0..=length * listeners.size {
+    rank = ranking.size + 1
+    for position in 0..talk.size {
+      if costs[position] != cost { continue }
+      ranking.push(SectionFindings {
+        position,
+        rank,
+        minutes_missed: cost,
+        outsider_minutes: if shows_groups { plain_cost(outsiders, position) } else { none },
+        listeners_lost: listeners.count(it => plain_cost([it], position) > 0),
+        listeners_back: listeners.count(it => plain_comes_back(section_of, it, position)),
+        still_lost: List.filled_by(length, at => {
+          Int(listeners.count(it => it.minutes[at].lost_in == position))
+        }),
+        reasons: plain_reasons(listeners, position),
+      })
+    }
+  }
+
+  groups = Groups {
+    specialists: plain_curve(length, specialists),
+    outsiders: plain_curve(length, outsiders),
+  }
+
+  Findings {
+    everyone: plain_curve(length, listeners),
+    groups: if shows_groups { groups } else { none },
+    ranking,
+    never_lost: listeners.count(it => it.minutes.all(minute => minute.lost_in is none)),
+    lost_at_end: listeners.count(it => it.minutes[length - 1].lost_in is not none),
+  }
+}
+
+fn compare_with_model(section_minutes: [Int], listeners: [Listener]) {
+  talk = List.filled_by(section_minutes.size, id => {
+    Section { id, title: "Part", minutes: SectionMinutes(section_minutes[id]) }
+  })
+
+  marked = listeners.map(listener => listener.report(section_minutes.sum()))
+  saved = marked.map(report => Report { ..report.joined() })
+  found = Findings.of(talk, saved)
+  expect found == plain_findings(talk, marked)
+
+  // The shaded costs fill the whole gap above the curve.
   for minute, following in found.everyone.following {
-    expect following == listeners.count(listener => not listener.has_missed(minute))
     expect following + found.ranking.sum(it => it.still_lost[minute]) == listeners.size
   }
 
-  for section in found.ranking {
-    expect section.minutes_missed == listeners.sum(it => plain_cost(it, section.position))
-    expect section.listeners_lost == listeners.count(it => plain_cost(it, section.position) > 0)
-    expect section.listeners_back == listeners.count(it => plain_comes_back(it, section.position))
-  }
-
   // Reports are saved in the order of their listeners' ids, which mustn't show.
-  expect findings_for(listeners.reversed().map(listener => listener.report())) == found
+  expect Findings.of(talk, saved.reversed()) == found
+}
+
+test "the findings agree with a count of each listener's minutes" (
+  talk: ShortTalk,
+  listeners: List<Listener>,
+) {
+  compare_with_model(talk.map(minutes => Int(minutes)), listeners)
+}
+
+// Generated values seldom reach the limits, or make a large audience.
+test "they agree for the shortest talk, the longest, and one with the most sections" (seed: u64) {
+  var rng = random.new(seed)
+  most_sections = List.filled_by(40, position => 4 + position % 2)
+  for section_minutes in [[1].list(), [60, 60, 60].list(), most_sections] {
+    listeners = List.filled_by(12, _ => Listener {
+      background: Background.all[rng.below(2)],
+      marks: List.filled_by(rng.below(30), _ => Mark {
+        place: u8(rng.below(256)),
+        minutes: ShortSection(1 + rng.below(5)),
+        reason: Reason.all.get(rng.below(10)),
+      }),
+    })
+
+    compare_with_model(section_minutes, listeners)
+  }
 }
