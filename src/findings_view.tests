@@ -6,7 +6,9 @@
 import test_tabs { BrowserTab, css, in_row, open_tab }
 import server/scenarios
 import ../share/findings { sample_reports }
+import ../share/outline { Outline, Section, Sections, Title, sample_outline }
 import ../share/report { Report }
+import ../share/stretches { Minute, spans }
 import ./account { join_by_form, joined }
 import ./main { play }
 import ./results { finished_talk }
@@ -125,6 +127,57 @@ test "the ranking has each section that cost anything, with its reasons and each
     expect tab.has_text(css("figcaption"), "“Braiding” lost 3 of 5 listeners, who missed 12 min")
     tab.click("Listeners lost")
     expect tab.texts(css(".ranking .section button")) == ["Motivation", "Outlook", "Braiding"]
+  })
+}
+
+// There are twelve sections of three minutes, so that "10" would come before "2" if they were
+// sorted as text, and their titles run backward through the alphabet.
+test "tied sections share a rank and keep the talk's order, however the ranking is sorted" {
+  play(() => {
+    titles = "L K J I H G F E D C B A".words().list()
+    sections = List.filled_by(12, id => Section { id, title: Title(titles[id]), minutes: 3 })
+    outline = Outline { ..sample_outline(), sections: Sections(sections) }
+
+    // J, C and B each lose two minutes, E loses three, and L loses one.
+    lost: List<List<(Minute, Minute)>> = [
+      [(30, 32)],
+      [(6, 7), (21, 24)],
+      [(0, 1), (27, 29)],
+      [(6, 7)],
+      [],
+    ]
+    reports = lost.map(pairs => Report { background: :outsider, stretches: spans(pairs) })
+    ann = joined("ann")
+    tab = ann.open_tab("/talks/{finished_talk(ann, reports, outline: outline)}")
+    listed = css(".ranking .section button")
+    expect tab.texts(listed) == ["E", "J", "C", "B", "L"]
+    expect tab.texts(css(".ranking .rank")) == ["1", "2", "2", "2", "5"]
+    expect tab.texts(css(".recoveries li small")) == [
+      "Section 3, 6–9 min",
+      "Section 1, 0–3 min",
+      "Section 9, 24–27 min",
+      "Section 10, 27–30 min",
+      "Section 11, 30–33 min",
+    ]
+
+    tab.click("Minutes missed")
+    expect tab.texts(listed) == ["L", "J", "C", "B", "E"]
+    tab.click("Minutes missed")
+    expect tab.texts(listed) == ["E", "J", "C", "B", "L"]
+
+    // Those that lost as many listeners stay in the ranking's order.
+    tab.click("Listeners lost")
+    expect tab.texts(listed) == ["E", "C", "B", "L", "J"]
+    tab.click("Listeners lost")
+    expect tab.texts(listed) == ["J", "E", "C", "B", "L"]
+  })
+}
+
+test "of two sections that tie as the most costly, the earlier is shaded first" {
+  play(() => {
+    lost: List<List<(Minute, Minute)>> = [[(18, 20)], [(4, 6)], [], [], []]
+    tab = speakers_tab(lost.map(pairs => Report { background: :outsider, stretches: spans(pairs) }))
+    expect tab.has_text(css("figcaption"), "“Braiding” lost 1 of 5 listeners, who missed 2 min")
   })
 }
 

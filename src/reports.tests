@@ -1,6 +1,6 @@
 import calls { ExportCall }
 import server/scenarios { TestClient, anonymous }
-import ../share/outline { sample_outline }
+import ../share/outline { Outline, sample_outline }
 import ../share/report { Background }
 import ../share/stretches { Minute, spans }
 import ./account { joined }
@@ -10,9 +10,13 @@ import ./talks
 
 with scenarios
 
-// The call that sends someone's first report on the sample talk.
-pub fn sending(id: Str, report: Report) -> ExportCall<Report?> {
-  Server.reports.send(id, Seen.of(sample_outline().sections), Edit<Report?>.of(none, report))
+// The call that sends someone's first report on a talk.
+pub fn sending(
+  id: Str,
+  report: Report,
+  outline: Outline = sample_outline(),
+) -> ExportCall<Report?> {
+  Server.reports.send(id, Seen.of(outline.sections), Edit<Report?>.of(none, report))
 }
 
 pub fn reporting(id: Str, background: Background, lost: [(Minute, Minute)]) -> ExportCall<Report?> {

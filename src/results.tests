@@ -2,6 +2,7 @@ import calls { Seen }
 import server/scenarios { TestClient, anonymous, kill, start }
 import server/two_worlds
 import ../share/findings { sample_reports }
+import ../share/outline { Outline, sample_outline }
 import ../share/report { Report }
 import ../share/stretches { Stretch }
 import ./account { joined, signed_in }
@@ -14,9 +15,17 @@ import ./talks
 with scenarios
 
 // Has a new listener send each of the reports on a new talk, closes it, and returns its id.
-pub fn finished_talk(speaker: TestClient, reports: [Report]) -> Text {
-  id = opened_talk(speaker)
-  for number, report in reports { _ = joined("listener{number}").send(sending(id, report)) }
+pub fn finished_talk(
+  speaker: TestClient,
+  reports: [Report],
+  outline: Outline = sample_outline(),
+) -> Text {
+  id = speaker.send(Server.talks.create(outline))
+  speaker.send(Server.stages.open(id))
+  for number, report in reports {
+    _ = joined("listener{number}").send(sending(id, report, outline: outline))
+  }
+
   speaker.send(closing(id))
   id
 }
