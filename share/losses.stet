@@ -1,7 +1,21 @@
 // What each section cost the audience, and whom it won back.
 import ./outline { Section, length_of, section_at, start_of }
 import ./report { Report }
-import ./stretches { Stretch }
+import ./stretches { Stretch, are_apart, is_lost }
+
+// Whether a minute falls in a section. The claims go by this, and the code by `section_at`.
+pub spec fn is_in(sections: [Section], position: Size, minute: Int) -> Bool {
+  position < sections.size
+    and start_of(sections, position) <= minute < start_of(sections, position + 1)
+}
+
+pub spec fn gets_lost_in(sections: [Section], position: Size, report: Report) -> Bool {
+  any stretch in report.stretches { is_in(sections, position, stretch.from) }
+}
+
+pub spec fn comes_back_in(sections: [Section], position: Size, report: Report) -> Bool {
+  any stretch in report.stretches { is_in(sections, position, stretch.to) }
+}
 
 // The minutes missed by those who got lost in each section. The whole of a stretch is charged to
 // the section where it began, however far it runs.
@@ -32,6 +46,9 @@ pub fn costliest_first(minutes: [Int]) -> List<Size> {
   claim result.size == minutes.size
   claim every position in 0..minutes.size { result.has(position) }
   claim every i in 1..result.size { minutes[result[i - 1]] >= minutes[result[i]] }
+  claim every i in 1..result.size {
+    if minutes[result[i - 1]] == minutes[result[i]] { result[i - 1] < result[i] }
+  }
 
   var positions: List<Size> = List.filled_by(minutes.size, position => Size(position))
   positions.sort_by(position => -minutes[position])
@@ -48,15 +65,38 @@ pub fn all_stretches(reports: [Report]) -> List<Stretch> {
 }
 
 pub fn begins_in(sections: [Section], position: Size, stretch: Stretch) -> Bool {
+  claim result == is_in(sections, position, stretch.from)
+
   section_at(sections, stretch.from) == position
 }
 
 // How many listeners got lost in a section, once or more.
 pub fn lost_in(sections: [Section], position: Size, reports: [Report]) -> Int {
+  claim result == reports.count(report => gets_lost_in(sections, position, report))
+
   reports.count(report => report.stretches.any(it => begins_in(sections, position, it)))
 }
 
 // How many listeners followed again from some minute of a section, once or more.
 pub fn back_in(sections: [Section], position: Size, reports: [Report]) -> Int {
+  claim result == reports.count(report => comes_back_in(sections, position, report))
+
   reports.count(report => report.stretches.any(it => section_at(sections, it.to) == position))
+}
+
+// A section gets the credit only for a minute that was followed right after one that was missed,
+// and the blame only for the opposite. So neither comes from where two stretches merely touch.
+pub proof fn turns_are_real(sections: [Section], position: Size, report: Report) {
+  require are_apart(report.stretches)
+  claim comes_back_in(sections, position, report) == any minute: Int {
+    is_in(sections, position, minute)
+      and is_lost(report.stretches, minute - 1)
+      and not is_lost(report.stretches, minute)
+  }
+
+  claim gets_lost_in(sections, position, report) == any minute: Int {
+    is_in(sections, position, minute)
+      and not is_lost(report.stretches, minute - 1)
+      and is_lost(report.stretches, minute)
+  }
 }
