@@ -1,5 +1,8 @@
 // What a talk's reports add up to. This is all that a speaker gets, so it holds only totals.
-import ./losses
+part findings_meaning
+part findings_proofs
+
+import ./losses { comes_back_in, gets_lost_in, is_in }
 import ./outline { Section, length_of }
 import ./report { Background, Report }
 import ./stretches { Reason, Stretch, is_lost }
@@ -34,6 +37,23 @@ pub data Findings {
 }
 
 pub fn Findings.of(sections: [Section], reports: [Report]) -> Findings {
+  claim is_curve_of(result.everyone, sections, reports)
+  claim (result.groups is none)
+    == any background: Background { only(background, reports).size == 1 }
+  claim if result.groups is some(shown) {
+    is_curve_of(shown.specialists, sections, only(:specialist, reports))
+      and is_curve_of(shown.outsiders, sections, only(:outsider, reports))
+  }
+
+  claim is_ranked(result.ranking, sections)
+  claim every row in result.ranking { is_row_of(row, sections, reports, result.groups is not none) }
+  claim result.never_lost == reports.count(report => report.stretches.size == 0)
+  claim result.lost_at_end
+    == reports.count(report => is_lost(report.stretches, length_of(sections) - 1))
+
+  // No missed minute is dropped from the ranking, or charged twice.
+  claim result.ranking.sum(row => row.minutes_missed) == minutes_in(stretches_of(reports))
+
   length = length_of(sections)
   groups = groups_of(reports, length)
   Findings {
@@ -78,10 +98,15 @@ fn groups_of(reports: [Report], length: Size) -> Groups? {
 }
 
 fn ranking_of(sections: [Section], reports: [Report], shows_groups: Bool) -> List<SectionFindings> {
+  claim is_ranked(result, sections)
+  claim every row in result { is_row_of(row, sections, reports, shows_groups) }
+  claim result.sum(row => row.minutes_missed) == minutes_in(stretches_of(reports))
+
   lost = losses.all_stretches(reports)
   minutes = losses.charges(sections, lost)
   of_outsiders = losses.charges(sections, losses.all_stretches(from_group(reports, :outsider)))
-  losses.costliest_first(minutes).map(position => {
+  order = losses.costliest_first(minutes)
+  rows = order.map(position => {
     begun_here = lost.filter(stretch => losses.begins_in(sections, position, stretch))
     SectionFindings {
       position,
@@ -94,13 +119,33 @@ fn ranking_of(sections: [Section], reports: [Report], shows_groups: Bool) -> Lis
       reasons: reasons_given(begun_here),
     }
   })
+
+  prove every position in 0..sections.size {
+    minutes[position] == minutes_in(begun_in(sections, position, reports))
+  }
+
+  prove every position in 0..sections.size {
+    of_outsiders[position] == minutes_in(begun_in(sections, position, only(:outsider, reports)))
+  }
+
+  prove every position in 0..sections.size {
+    lost.filter(stretch => losses.begins_in(sections, position, stretch))
+      == begun_in(sections, position, reports)
+  }
+
+  proof rows_follow_order(sections, minutes, order, rows)
+  rows
 }
 
 fn depth_by_minute(lost: [Stretch], length: Size) -> List<Int> {
+  claim is_depth_of(result, lost, length)
+
   List.filled_by(length, minute => Int(lost.count(stretch => stretch.from <= minute < stretch.to)))
 }
 
 fn reasons_given(lost: [Stretch]) -> List<ReasonCount> {
+  claim are_reasons_of(result, lost)
+
   Reason.all
     .map(reason => ReasonCount { reason, count: lost.count(stretch => stretch.reason == reason) })
     .filter(given => given.count > 0)

@@ -45,6 +45,7 @@ pub fn charges(sections: [Section], lost: [Stretch]) -> List<Int> {
 pub fn costliest_first(minutes: [Int]) -> List<Size> {
   claim result.size == minutes.size
   claim every position in 0..minutes.size { result.has(position) }
+  claim is_permutation(result.map(position => minutes[position]), minutes)
   claim every i in 1..result.size { minutes[result[i - 1]] >= minutes[result[i]] }
   claim every i in 1..result.size {
     if minutes[result[i - 1]] == minutes[result[i]] { result[i - 1] < result[i] }
