@@ -42,3 +42,103 @@ proof fn same_count_above(a: [Int], b: [Int], least: Int) {
   require is_permutation(a, b)
   claim a.count(it => it > least) == b.count(it => it > least)
 }
+
+// Reports are saved in the order of their listeners' ids. The findings are the same in any order,
+// so they can't say who sent which.
+pub proof fn order_is_ignored(sections: [Section], a: [Report], b: [Report]) {
+  require is_permutation(a, b)
+  require every stretch in stretches_of(a) { stretch.to <= length_of(sections) }
+  claim if Findings.of(sections, a) returns first and Findings.of(sections, b) returns second {
+    first == second
+  }
+
+  if Findings.of(sections, a) returns first and Findings.of(sections, b) returns second {
+    prove is_permutation(only(:specialist, a), only(:specialist, b))
+    prove is_permutation(only(:outsider, a), only(:outsider, b))
+    prove (first.groups is none) == (second.groups is none)
+    same_curve(sections, a, b, first.everyone, second.everyone)
+    if first.groups is some(x) and second.groups is some(y) {
+      same_curve(sections, only(:specialist, a), only(:specialist, b), x.specialists, y.specialists)
+      same_curve(sections, only(:outsider, a), only(:outsider, b), x.outsiders, y.outsiders)
+    }
+
+    prove first.groups == second.groups
+    same_ranking(sections, a, b, first.groups is not none)
+  }
+}
+
+proof fn same_curve(sections: [Section], a: [Report], b: [Report], first: Curve, second: Curve) {
+  require is_permutation(a, b), is_curve_of(first, sections, a), is_curve_of(second, sections, b)
+  claim first == second
+}
+
+proof fn same_ranking(sections: [Section], a: [Report], b: [Report], shows_groups: Bool) {
+  require is_permutation(a, b)
+  require every stretch in stretches_of(a) { stretch.to <= length_of(sections) }
+  claim if ranking_of(sections, a, shows_groups) returns first
+      and ranking_of(sections, b, shows_groups) returns second {
+    first == second
+  }
+
+  same_stretches(a, b)
+  same_stretches(only(:outsider, a), only(:outsider, b))
+  if ranking_of(sections, a, shows_groups) returns first
+      and ranking_of(sections, b, shows_groups) returns second {
+    (lost_a, lost_b) = (losses.all_stretches(a), losses.all_stretches(b))
+    prove is_permutation(lost_a, lost_b)
+    same_charges(sections, lost_a, lost_b)
+    prove losses.charges(sections, lost_a) == losses.charges(sections, lost_b)
+    prove first.size == second.size
+    prove every i in 0..first.size { first[i].position == second[i].position }
+    prove every i in 0..first.size { first[i].rank == second[i].rank }
+    prove every i in 0..first.size { first[i].reasons == second[i].reasons } by {
+      position = first[i].position
+      here_a = lost_a.filter(stretch => losses.begins_in(sections, position, stretch))
+      here_b = lost_b.filter(stretch => losses.begins_in(sections, position, stretch))
+      prove first[i].reasons == reasons_given(here_a)
+      prove second[i].reasons == reasons_given(here_b)
+      same_reasons(here_a, here_b)
+    }
+
+    prove every i in 0..first.size { first[i].still_lost == second[i].still_lost }
+    prove every i in 0..first.size { first[i].outsider_minutes == second[i].outsider_minutes }
+    prove every i in 0..first.size { first[i].listeners_lost == second[i].listeners_lost }
+    prove every i in 0..first.size { first[i].listeners_back == second[i].listeners_back }
+    prove every i in 0..first.size { first[i] == second[i] }
+  }
+}
+
+proof fn same_reasons(a: [Stretch], b: [Stretch]) {
+  require is_permutation(a, b)
+  claim reasons_given(a) == reasons_given(b)
+
+  prove every reason: Reason {
+    a.count(stretch => stretch.reason == reason) == b.count(stretch => stretch.reason == reason)
+  }
+}
+
+proof fn same_charges(sections: [Section], a: [Stretch], b: [Stretch]) {
+  require is_permutation(a, b)
+  require every stretch in a { stretch.to <= length_of(sections) }
+  claim if losses.charges(sections, a) returns first
+      and losses.charges(sections, b) returns second {
+    first == second
+  }
+}
+
+proof fn same_stretches(a: [Report], b: [Report]) {
+  require is_permutation(a, b)
+  claim is_permutation(stretches_of(a), stretches_of(b))
+
+  prove every stretch: Stretch {
+    stretches_of(a).count_of(stretch) == stretches_of(b).count_of(stretch)
+  } by {
+    count_by_report(a, stretch)
+    count_by_report(b, stretch)
+  }
+}
+
+proof fn count_by_report(reports: [Report], stretch: Stretch) {
+  claim stretches_of(reports).count_of(stretch)
+    == reports.sum(report => report.stretches.count_of(stretch))
+}
