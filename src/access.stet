@@ -5,7 +5,7 @@ import server/backend { User }
 import server/private_rows
 import ../share/findings { Findings }
 import ../share/report { Report, min_reports }
-import ./state { State, Talk }
+import ./state { State, Talk, report_in }
 
 // ## Talks
 
@@ -73,6 +73,10 @@ pub fn talk_to_report_on(db: State, user: User, id: Str) -> Talk {
 
 pub fn own_report(db: State, user: User, talk_id: Str) -> Report? {
   claim if result is not none { db.reports.row((talk_id, user.id))?.owner == user.id }
+  claim match db.reports.row((talk_id, user.id)) {
+    some(row) => if row.owner == user.id { result == report_in(row) }
+    none => result is none
+  }
 
   saved = try db.reports.get((talk_id, user.id))
   saved.read(private_rows.read_as(user.id))?.report
@@ -92,6 +96,10 @@ pub fn findings_on(db: State, user: User, id: Str) -> Findings {
       and saved.speaker_id == user.id
       and saved.stage is :closed
       and db.reports.count_in(:under(id)) >= 5)
+  claim if succeeds {
+    db.talks.row(id) is some(saved)
+      and result == Findings.of(saved.outline.sections, db.reports_on(id))
+  }
 
   talk = own_talk(db, user, id)
   if not db.is_finished(id) {
@@ -100,9 +108,10 @@ pub fn findings_on(db: State, user: User, id: Str) -> Findings {
     )
   }
 
-  reports: List<Report> = db.reports.all().under(id).values().map(row => {
+  reports: List<Report> = db.rows_on(id).map(((_, row)) => {
     (row.read(private_rows.read_as(row.owner)) else panic("its owner can read it")).report
   })
 
+  prove identical(reports, db.reports_on(id))
   Findings.of(talk.outline.sections, reports)
 }

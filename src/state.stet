@@ -5,7 +5,7 @@ import server/private_rows { Private }
 import server/saved_state
 import server/store
 import ../share/outline { Outline }
-import ../share/report { JoinedReport, min_reports }
+import ../share/report { JoinedReport, Report, min_reports }
 import ./roles { Role }
 
 // A form shows the message that follows each `where`.
@@ -33,6 +33,11 @@ pub data Submission { report: JoinedReport }
 // Its owner is the listener.
 pub type SavedReport = Private<Submission>
 
+// What a saved report says. Only claims can call this.
+pub spec fn report_in(row: SavedReport) -> Report {
+  (row.read(private_rows.read_as(row.owner)) else never).report
+}
+
 pub data ReportIndexes { listener: store.Index<Text> }
 
 pub ReportIndexes is store.Indexes<ReportKey, SavedReport> {
@@ -47,6 +52,30 @@ pub type State {
 }
 
 pub fn State.report_count(self, talk_id: Str) -> Int { @reports.count_under(talk_id) }
+
+// A talk's reports, each still closed to all but its owner's Reader.
+pub fn State.rows_on(self, talk_id: Str) -> List<(ReportKey, SavedReport)> {
+  claim identical(result, @reports.entries().filter(entry => entry.0.0 == talk_id))
+  claim result.size == @reports.count_in(:under(talk_id))
+
+  rows = @reports.all().under(talk_id).to_list()
+  spec wanted = @reports.entries().filter(entry => entry.0.0 == talk_id)
+  prove every row in rows {
+    row.0.0 == talk_id and identical(@reports.row(row.0), some(row.1))
+  }
+
+  prove every row in rows { wanted.has(row) }
+  prove every row in wanted { rows.has(row) }
+  prove every i in 1..rows.size { rows[i - 1].0 < rows[i].0 }
+  prove every i in 1..wanted.size { wanted[i - 1].0 < wanted[i].0 }
+  proof same_members_sorted(rows, wanted, (a, b) => a.0 < b.0)
+  rows
+}
+
+// Every report that's saved under a talk's id.
+pub spec fn State.reports_on(self, talk_id: Str) -> [Report] {
+  @reports.entries().filter(entry => entry.0.0 == talk_id).map(entry => report_in(entry.1))
+}
 
 // Whether a talk's speaker may see its curves.
 pub fn State.is_finished(self, talk_id: Str) -> Bool {
