@@ -22,7 +22,12 @@ pub data Outline { title: Title, date: time.Date, sections: Sections }
 
 pub fn length_of(sections: [Section]) -> Int { sections.sum(section => Int(section.minutes)) }
 
-pub fn Outline.length(self) -> Int { length_of(@sections) }
+pub fn Outline.length(self) -> Int {
+  // The code and the claims that a report fits both call this, so it needs a claim of its own.
+  claim result == @sections.sum(section => Int(section.minutes))
+
+  length_of(@sections)
+}
 
 // The minute at which a section begins.
 pub fn start_of(sections: [Section], position: Size) -> Int { length_of(sections[..position]) }

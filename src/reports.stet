@@ -16,6 +16,27 @@ export mutation send(
   sections: Seen<Sections>,
   change: Edit<Report?>,
 ) -> Report? {
+  // `change.over` gives what the listener sent, unless their saved report has changed since.
+  spec saved_before = access.own_report(old db, user, id)
+  claim succeeds
+    == ((old db).talks.row(id) is some(talk)
+      and talk.speaker_id != user.id
+      and talk.stage is :open
+      and sections.value == talk.outline.sections
+      and change.over(saved_before) returns some(sent)
+      and every stretch in sent.stretches { stretch.to <= talk.outline.length() })
+  claim if succeeds {
+    change.over(saved_before) returns some(sent)
+      and result is some(saved)
+      and saved.is_joined_from(sent)
+      and access.own_report(db, user, id) == result
+  }
+
+  claim if succeeds {
+    db.reports.differs_only_at((old db).reports, (id, user.id))
+      and identical(db.talks, (old db).talks)
+  }
+
   outline = access.talk_to_report_on(db, user, id).outline
   sections.check_unchanged(
     outline.sections,
@@ -34,6 +55,16 @@ export mutation send(
 }
 
 export mutation withdraw(user: User, edit db: State, id: Text, seen: Seen<Report?>) {
+  claim succeeds
+    == ((old db).talks.row(id) is some(talk)
+      and talk.speaker_id != user.id
+      and talk.stage is :open
+      and seen.value == access.own_report(old db, user, id))
+  claim if succeeds {
+    db.reports.row((id, user.id)) is none
+      and db.reports.differs_only_at((old db).reports, (id, user.id))
+  }
+
   _ = access.talk_to_report_on(db, user, id)
   seen.check_unchanged(access.own_report(db, user, id))
   db.reports.remove((id, user.id))

@@ -1,8 +1,8 @@
 import calls { ExportCall }
-import server/scenarios { TestClient, anonymous }
+import server/scenarios { TestClient, anonymous, kill, start }
 import ../share/outline { Outline, sample_outline }
 import ../share/report { Background }
-import ../share/stretches { Minute, spans }
+import ../share/stretches { Minute, Stretch, spans }
 import ./account { joined }
 import ./main { play }
 import ./stages { Standing, opened_talk }
@@ -35,6 +35,26 @@ test "the server joins stretches itself, and the speaker sees only a count" {
     _ = bo.send(reporting(id, :outsider, [(6, 12), (15, 16), (3, 6), (11, 13)]))
     expect saved_report(bo, id)?.stretches == spans([(3, 13), (15, 16)])
     expect saved_report(cy, id) is none
+    expect ann.send(Server.talks.get(id)).my_part == :speaker(1)
+  })
+}
+
+// The claims stop at the mutation, so this takes each field through the request and the disk.
+test "a changed report replaces the first, and outlasts a restart" {
+  play(() => {
+    (ann, bo) = (joined("ann"), joined("bo"))
+    id = opened_talk(ann)
+    first = bo.send(reporting(id, :outsider, [(3, 6)]))
+    second: Report? = Report {
+      background: :specialist,
+      stretches: [Stretch { from: 0, to: 1, reason: :notation }, Stretch { from: 19, to: 20 }],
+    }
+
+    changing = Server.reports.send(id, Seen.of(sample_outline().sections), Edit.of(first, second))
+    expect bo.send(changing) == second
+    kill()
+    start([])
+    expect saved_report(bo, id) == second
     expect ann.send(Server.talks.get(id)).my_part == :speaker(1)
   })
 }

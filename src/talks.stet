@@ -37,7 +37,18 @@ fn newest_first(db: State, user: User, ids: [Text]) -> List<Talk> {
   ids.map(id => shown(db, user, id)).sorted_by(talk => (talk.outline.date, talk.id[..])).reversed()
 }
 
-export query get(user: User, db: State, id: Text) -> Talk { shown(db, user, id) }
+export query get(user: User, db: State, id: Text) -> Talk {
+  claim succeeds
+    == (db.talks.row(id) is some(saved) and (saved.speaker_id == user.id or saved.stage != :draft))
+  claim if succeeds and db.talks.row(id) is some(saved) {
+    result.outline == saved.outline and result.stage == saved.stage and match result.my_part {
+      :speaker(count) => saved.speaker_id == user.id and count == db.reports.count_in(:under(id))
+      :listener(report) => saved.speaker_id != user.id and report == access.own_report(db, user, id)
+    }
+  }
+
+  shown(db, user, id)
+}
 
 export query overview(user: User, db: State) -> Overview {
   Overview {
