@@ -47,7 +47,6 @@ proof fn same_count_above(a: [Int], b: [Int], least: Int) {
 // so they can't say who sent which.
 pub proof fn order_is_ignored(sections: [Section], a: [Report], b: [Report]) {
   require is_permutation(a, b)
-  require every stretch in stretches_of(a) { stretch.to <= length_of(sections) }
   claim if Findings.of(sections, a) returns first and Findings.of(sections, b) returns second {
     first == second
   }
@@ -74,7 +73,6 @@ proof fn same_curve(sections: [Section], a: [Report], b: [Report], first: Curve,
 
 proof fn same_ranking(sections: [Section], a: [Report], b: [Report], shows_groups: Bool) {
   require is_permutation(a, b)
-  require every stretch in stretches_of(a) { stretch.to <= length_of(sections) }
   claim if ranking_of(sections, a, shows_groups) returns first
       and ranking_of(sections, b, shows_groups) returns second {
     first == second

@@ -98,6 +98,7 @@ pub fn findings_on(db: State, user: User, id: Str) -> Findings {
       and db.reports.count_in(:under(id)) >= 5)
   claim if succeeds {
     db.talks.row(id) is some(saved)
+      and Findings.of(saved.outline.sections, db.reports_on(id)) returns _
       and result == Findings.of(saved.outline.sections, db.reports_on(id))
   }
 

@@ -1,0 +1,74 @@
+// Proves that the queries about a talk don't give a report away, by comparing their replies before
+// and after it's changed. Nothing calls this code.
+import server/backend { User }
+import ../share/findings
+import ./results
+import ./state { SavedReport, State }
+import ./talks
+
+// A refusal can give a secret away too.
+type Outcome<T, E> = replied(T) | refused(E)
+
+fn outcome<T, E>(ask: fn() -> T fails E) -> Outcome<T, E> {
+  :replied(ask() catch refusal { return :refused(refusal) })
+}
+
+// One report is taken away, and another is saved in its place, so the count stays the same. The
+// two senders may be one person.
+pub data Swap { talk_id: Text, sender: Text, new_sender: Text, new_row: SavedReport }
+
+fn Swap.is_possible(self, db: State) -> Bool {
+  db.reports.has((@talk_id, @sender))
+    and (@new_sender == @sender or not db.reports.has((@talk_id, @new_sender)))
+}
+
+fn Swap.apply(self, edit db: State) {
+  db.reports.remove((@talk_id, @sender))
+  db.reports.put((@talk_id, @new_sender), @new_row)
+}
+
+// A talk looks the same to everyone else, its speaker included, whoever sent a report and whatever
+// it says.
+pub fn talk_hides_reports(edit db: State, user: User, id: Text, swap: Swap) -> ProofOnly<Bool>
+    fails nothing {
+  claim result
+
+  if not swap.is_possible(db) or user.id == swap.sender or user.id == swap.new_sender {
+    return proof_only(true)
+  }
+
+  talk = outcome(() => talks.get(user, db, id))
+  outline = outcome(() => talks.outline_to_edit(user, db, id))
+  swap.apply(edit db)
+  talk_after = outcome(() => talks.get(user, db, id))
+  outline_after = outcome(() => talks.outline_to_edit(user, db, id))
+  proof_only(identical(talk, talk_after) and identical(outline, outline_after))
+}
+
+// So does a refusal to give the findings.
+pub fn refusal_hides_reports(edit db: State, user: User, id: Text, swap: Swap) -> ProofOnly<Bool>
+    fails nothing {
+  claim result
+
+  if not swap.is_possible(db) { return proof_only(true) }
+  before = outcome(() => results.get(user, db, id))
+  swap.apply(edit db)
+  after = outcome(() => results.get(user, db, id))
+  proof_only(before is :replied(_) or identical(before, after))
+}
+
+// Take any two stores in which a talk's reports say the same things, in any order and from any
+// listeners. Its findings are the same in both.
+pub proof fn findings_hide_senders(a: State, b: State, user: User, id: Text) {
+  require identical(a.talks.row(id), b.talks.row(id))
+  require is_permutation(a.reports_on(id), b.reports_on(id))
+  claim if results.get(user, a, id) returns first and results.get(user, b, id) returns second {
+    first == second
+  }
+
+  if results.get(user, a, id) returns _
+      and results.get(user, b, id) returns _
+      and a.talks.row(id) is some(talk) {
+    findings.order_is_ignored(talk.outline.sections, a.reports_on(id), b.reports_on(id))
+  }
+}
