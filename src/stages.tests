@@ -7,6 +7,7 @@ import ./account { joined, signed_in }
 import ./main { play }
 import ./reports { reporting, saved_report }
 import ./talks
+import ./results
 
 with scenarios
 
@@ -174,6 +175,31 @@ test "when reports race with the close, just those that were accepted are counte
       accepted = replies[1..].count(reply => reply.status() == 200)
       expect ann.send(Server.talks.get(id)).my_part == :speaker(5 + accepted)
     })
+  })
+}
+
+test "when the fifth report is withdrawn as the talk closes, just one of the two succeeds" {
+  play(() => {
+    ann = joined("ann")
+    id = opened_talk(ann)
+    fifth = copy audience_of(id, 5)[4]
+    withdrawing = Server.reports.withdraw(id, Seen.of(saved_report(fifth, id)))
+    replies = simulate(only: [], () => {
+      tasks.map_index(2, i => if i == 0 {
+        ann.post_call(closing(id))
+      } else {
+        fifth.post_call(withdrawing)
+      })
+    })
+
+    talk = ann.send(Server.talks.get(id))
+    if replies[0].status() == 200 {
+      expect replies[1].status() == 403
+      expect talk.stage is :closed and ann.send(Server.results.get(id)).everyone.listeners == 5
+    } else {
+      expect replies[0].contains("changed_elsewhere") and replies[1].status() == 200
+      expect talk.stage is :open and talk.my_part == :speaker(4)
+    }
   })
 }
 
