@@ -1,9 +1,12 @@
+import calls { Seen }
 import test_tabs { css }
 import time
-import server/scenarios { anonymous, kill, start }
+import server/scenarios { TestClient, anonymous, kill, start }
 import ../share/outline { sample_outline }
 import ./account { joined, signed_in }
 import ./main { play }
+import ./reports { reporting }
+import ./stages { closing, opened_talk }
 
 with scenarios
 
@@ -32,6 +35,35 @@ test "a draft looks to everyone else like a talk that doesn't exist" {
       expect other.send(Server.talks.overview())
         == Overview { mine: [], to_report_on: [], reported_on: [] }
     }
+  })
+}
+
+// The titles in each of someone's three lists.
+fn listed_for(person: TestClient) -> (Text, Text, Text) {
+  Overview { mine, to_report_on, reported_on } = person.send(Server.talks.overview())
+  (titles_of(mine), titles_of(to_report_on), titles_of(reported_on))
+}
+
+fn titles_of(listed: [Talk]) -> Text { listed.map(talk => Text(talk.outline.title)).join(" ") }
+
+test "a closed talk is listed only for its speaker and those who reported, but its link works" {
+  play(() => {
+    (ann, bo, cy, di) = (joined("ann"), joined("bo"), joined("cy"), joined("di"))
+    _ = ann.send(Server.talks.create(sample_outline("Draft")))
+    (open, closed) = (opened_talk(ann, title: "Open"), opened_talk(ann, title: "Closed"))
+    for id in [copy open, copy closed] {
+      _ = bo.send(reporting(id, :outsider, []))
+      cy.send(Server.reports.withdraw(id, Seen.of(cy.send(reporting(id, :outsider, [])))))
+    }
+
+    ann.send(closing(closed, has_enough_reports: false))
+    expect listed_for(ann) == ("Closed Open Draft", "", "")
+    expect listed_for(bo) == ("", "", "Closed Open")
+    expect listed_for(cy) == ("", "Open", "") and listed_for(di) == ("", "Open", "")
+    expect di.send(Server.talks.get(closed)).stage is :closed
+
+    ann.send(Server.stages.open(closed))
+    expect listed_for(di) == ("", "Closed Open", "")
   })
 }
 
