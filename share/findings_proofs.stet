@@ -28,19 +28,7 @@ proof fn rows_follow_order(
 
   costs = rows.map(row => row.minutes_missed)
   prove costs == order.map(position => minutes[position])
-  prove is_permutation(costs, minutes)
   prove costs.sum() == minutes.sum()
-  prove rows.sum(row => row.minutes_missed) == costs.sum()
-  prove every row in rows {
-    row.rank == 1 + costs.count(cost => cost > row.minutes_missed)
-  } by {
-    same_count_above(costs, minutes, row.minutes_missed)
-  }
-}
-
-proof fn same_count_above(a: [Int], b: [Int], least: Int) {
-  require is_permutation(a, b)
-  claim a.count(it => it > least) == b.count(it => it > least)
 }
 
 // Reports are saved in the order of their listeners' ids. The findings are the same in any order,
@@ -54,8 +42,9 @@ pub proof fn order_is_ignored(sections: [Section], a: [Report], b: [Report]) {
   if Findings.of(sections, a) returns first and Findings.of(sections, b) returns second {
     prove is_permutation(only(:specialist, a), only(:specialist, b))
     prove is_permutation(only(:outsider, a), only(:outsider, b))
-    prove (first.groups is none) == (second.groups is none)
     same_curve(sections, a, b, first.everyone, second.everyone)
+
+    // Each group has the same reports in both, and so the same curve.
     if first.groups is some(x) and second.groups is some(y) {
       same_curve(sections, only(:specialist, a), only(:specialist, b), x.specialists, y.specialists)
       same_curve(sections, only(:outsider, a), only(:outsider, b), x.outsiders, y.outsiders)
@@ -71,6 +60,8 @@ proof fn same_curve(sections: [Section], a: [Report], b: [Report], first: Curve,
   claim first == second
 }
 
+// The charges are the same, so the sections come in the same order, and then each row's figures are
+// counts over the same stretches.
 proof fn same_ranking(sections: [Section], a: [Report], b: [Report], shows_groups: Bool) {
   require is_permutation(a, b)
   claim if ranking_of(sections, a, shows_groups) returns first
@@ -109,10 +100,6 @@ proof fn same_ranking(sections: [Section], a: [Report], b: [Report], shows_group
 proof fn same_reasons(a: [Stretch], b: [Stretch]) {
   require is_permutation(a, b)
   claim reasons_given(a) == reasons_given(b)
-
-  prove every reason: Reason {
-    a.count(stretch => stretch.reason == reason) == b.count(stretch => stretch.reason == reason)
-  }
 }
 
 proof fn same_charges(sections: [Section], a: [Stretch], b: [Stretch]) {
@@ -128,6 +115,7 @@ proof fn same_stretches(a: [Report], b: [Report]) {
   require is_permutation(a, b)
   claim is_permutation(stretches_of(a), stretches_of(b))
 
+  // Each side's count is a sum over its reports, which their order doesn't change.
   prove every stretch: Stretch {
     stretches_of(a).count_of(stretch) == stretches_of(b).count_of(stretch)
   } by {

@@ -42,6 +42,7 @@ pub fn section_at(sections: [Section], minute: Size) -> Size? {
 
   var end = 0
   for position, section in sections {
+    // `end` is where this section begins, and the minute isn't before that.
     invariant end == length_of(sections[..position]) and end <= minute
 
     end += section.minutes
