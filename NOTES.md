@@ -2,6 +2,7 @@
 
 ## Open questions about the spec
 - **Should a group of one get a curve?** The spec asks for separate curves and for no names. If one specialist reports, the specialists' curve is that person's report, and the speaker can usually guess whose. So while either group has exactly one person, the speaker gets only the whole audience's curve and totals. `smallest_group` in share/findings.stet sets this.
+- **Should a section that lost one person show its details?** Its row has that listener's minutes and reason, and their group if the groups are shown. It names nobody, and the spec asks for every section's cost, so it's shown. But in a group of two, the speaker has an even chance of guessing whose it is.
 - **Can a talk be closed with fewer than five reports?** Here it can, and the speaker sees no curves. They can reopen it to collect more.
 - **Who belongs to the institute?** Here anyone who confirms an email address can join. A speaker with four spare accounts could pad a talk and work out the one real report, so an institute that worries about this should admit people by invitation (share/joining.stet).
 
