@@ -5,6 +5,7 @@ import server/private_rows { Private }
 import server/saved_state
 import server/store
 import ../share/outline { Outline }
+import ../share/quotas { max_open_talks_each, max_talks_each }
 import ../share/report { JoinedReport, Report, min_reports }
 import ./roles { Role }
 
@@ -122,6 +123,26 @@ pub State is saved_state.Stored {
       and talks.all_new_values(before.talks, talk => talk.speaker_id, id => id == tx.user_id)
     kept_own_talks = tx.keeps_rule("only its speaker can add or change a talk", only_own_talks)
     proved require kept_own_talks
+
+    // These test only a talk that's added or opened, so a speaker who is over a quota can cut back.
+    has_room = talks.all_new_values(
+      before.talks,
+      talk => talk.speaker_id,
+      id => talks.count_by(it => it.speaker, id) <= max_talks_each,
+    )
+
+    kept_room = tx.keeps_rule("a speaker can only keep so many talks", has_room)
+    proved require kept_room
+
+    few_are_open = talks.all_new_values(
+      before.talks,
+      talk => talk.stage,
+      stage => stage is not :open
+        or talks.count_by(it => it.open, tx.user_id) <= max_open_talks_each,
+    )
+
+    kept_few_open = tx.keeps_rule("a speaker can only have so many talks open", few_are_open)
+    proved require kept_few_open
 
     outline_is_fixed = talks.all_changes(before.talks, (id, old_talk, new_talk) => {
       (some(was), some(now)) = (old_talk, new_talk) else return true

@@ -44,6 +44,30 @@ test "only its speaker can add or change a talk" {
   expect not is_allowed(before, "bo", Role.admin.rank(), db => db.talks.remove("talk"))
 }
 
+fn with_talks(count: Int, stage: Stage) -> State {
+  var current = State {}
+  for number in 0..count { current.talks.insert("talk{number}", talk_by("ann", stage)) }
+  current
+}
+
+test "a speaker can only keep so many talks" {
+  expect is_allowed(with_talks(299, :closed), "ann", db => db.talks.put("new", talk_by("ann")))
+  expect not is_allowed(with_talks(300, :closed), "ann", db => db.talks.put("new", talk_by("ann")))
+  expect is_allowed(with_talks(300, :closed), "bo", db => db.talks.put("new", talk_by("bo")))
+}
+
+test "a speaker can only have so many talks open" {
+  opened = talk_by("ann", :open)
+  expect is_allowed(with_talks(19, :open), "ann", db => db.talks.put("new", opened))
+  expect not is_allowed(with_talks(20, :open), "ann", db => db.talks.put("new", opened))
+}
+
+test "a speaker who had too many before there were quotas can close or delete them" {
+  before = with_talks(400, :open)
+  expect is_allowed(before, "ann", db => db.talks.put("talk0", talk_by("ann", :closed)))
+  expect is_allowed(before, "ann", db => db.talks.remove("talk0"))
+}
+
 test "an outline doesn't change while it has reports" {
   edited = Talk { ..talk_by("ann", :open), outline: sample_outline("Bosons") }
   expect is_allowed(with_talk(:open), "ann", db => db.talks.put("talk", edited))

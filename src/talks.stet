@@ -51,6 +51,9 @@ export query get(user: User, db: State, id: Text) -> Talk {
 }
 
 export query overview(user: User, db: State) -> Overview {
+  // This is the only list that other people can add to.
+  claim if succeeds { result.to_report_on.size <= 100 }
+
   Overview {
     mine: newest_first(db, user, access.own_talk_ids(db, user)),
     to_report_on: newest_first(db, user, access.waiting_talk_ids(db, user)),
