@@ -4,6 +4,7 @@ import calls
 import server/backend { User }
 import server/private_rows
 import ../share/findings { Findings }
+import ../share/quotas { max_waiting_talks }
 import ../share/report { Report, min_reports }
 import ./state { State, Talk, report_in }
 
@@ -48,12 +49,19 @@ pub fn own_talk_ids(db: State, user: User) -> List<Text> {
   db.talks.all_with_key(it => it.speaker, user.id).keys()
 }
 
-// The open talks that are waiting for this user's report.
+// The open talks that are waiting for this user's report. If there are too many, it's those that
+// were added last, since a speaker can give a talk any date.
 pub fn waiting_talk_ids(db: State, user: User) -> List<Text> {
-  open_talks = db.talks.all_by(it => it.open).to_list()
-  open_talks
-    .filter(((id, talk)) => not is_speaker(user, talk) and not db.reports.has((id, user.id)))
-    .map(((id, _)) => id)
+  claim result.size <= max_waiting_talks
+
+  var ids = List<Text>()
+  for row in db.talks.all_by(it => it.open_by_id).reversed() {
+    if ids.size == max_waiting_talks { break }
+    id = row.key()
+    if not is_speaker(user, row.value()) and not db.reports.has((id, user.id)) { ids.push(id) }
+  }
+
+  ids
 }
 
 // ## Reports

@@ -1,9 +1,12 @@
 // Scenes in which some people add as many talks as they can.
+import calls { Seen }
+import tasks
+import test_tabs { css }
 import server/scenarios { TestClient }
 import ../share/outline { Title, sample_outline }
 import ./account { joined }
 import ./main { play }
-import ./stages { opened_talk }
+import ./stages { Standing, closing, opened_talk }
 import ./talks
 
 with scenarios
@@ -28,18 +31,49 @@ test "one speaker can't bury a real talk on everyone's first screen" {
   })
 }
 
-test "nor can several make that screen too large to load" {
+test "nor can several make that screen too large to load" with test_tabs {
   play(() => {
+    (ann, bo) = (joined("ann"), joined("bo"))
+    early = opened_talk(ann, title: "Bosons")
     for number in 0..6 { try_to_open(joined("eve{number}"), 20) }
-    _ = opened_talk(joined("ann"))
-    expect waiting_for(joined("bo")) == ["Anyons"] + List.filled(99, Text("Junk"))
+    _ = opened_talk(ann)
+    expect waiting_for(bo) == ["Anyons"] + List.filled(99, Text("Junk"))
+
+    tab = bo.open_tab("/")
+    expect tab.has_text(css("#to-report-on"), "ask its speaker for the link")
+    tab.visit("/talks/{early}")
+    expect tab.is_visible("Where did you lose the thread?")
   })
 }
 
-test "one speaker can't add talks without end" {
+test "one speaker can't add talks without end, and makes room by deleting one" {
   play(() => {
-    eve = joined("eve")
-    for _ in 0..300 { _ = eve.send(Server.talks.create(sample_outline())) }
-    expect eve.send(Server.talks.create(sample_outline())) fails e and e.kind is :forbidden
+    (eve, adding) = (joined("eve"), Server.talks.create(sample_outline()))
+    ids = List.filled_by(300, _ => eve.send(adding))
+    expect eve.send(adding) fails e and e.kind is :forbidden
+    _ = joined("ann").send(adding)
+
+    first = Standing { id: ids[0], stage: :draft, has_enough_reports: false }
+    eve.send(Server.stages.delete(Seen.of(first)))
+    _ = eve.send(adding)
+    expect eve.send(Server.talks.overview()).mine.size == 300
+  })
+}
+
+test "of three talks that are opened at once, just one takes the place that a closed one left" {
+  play(() => {
+    ann = joined("ann")
+    first = opened_talk(ann)
+    try_to_open(ann, 19)
+    drafts = List.filled_by(3, _ => ann.send(Server.talks.create(sample_outline())))
+    expect ann.send(Server.stages.open(drafts[0])) fails e and e.message.contains("Close one first")
+
+    ann.send(Server.stages.open(first))  // It's open already, so it needs no new place.
+    ann.send(closing(first, has_enough_reports: false))
+    replies = simulate(only: [], () => {
+      tasks.map_index(3, i => ann.post_call(Server.stages.open(drafts[i])))
+    })
+
+    expect replies.map(reply => reply.status()).sorted() == [200, 403, 403]
   })
 }

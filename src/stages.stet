@@ -1,6 +1,7 @@
 // A speaker takes their talk from one stage to the next.
 import calls { Seen }
 import server/backend { User }
+import ../share/quotas { max_open_talks_each }
 import ../share/report { min_reports }
 import ./access
 import ./state { ReportKey, Stage, State, Talk }
@@ -35,12 +36,21 @@ fn talk_as_seen(db: State, user: User, seen: Seen<Standing>) -> Talk {
 
 // Opens a draft, or reopens a talk that was closed with too few reports.
 export mutation open(user: User, edit db: State, id: Text) {
-  claim succeeds == ((old db).talks.row(id)?.speaker_id == user.id and not (old db).is_finished(id))
+  claim succeeds
+    == ((old db).talks.row(id) is some(saved)
+      and saved.speaker_id == user.id
+      and not (old db).is_finished(id)
+      and (saved.stage is :open or (old db).talks.count_by(it => it.open, user.id) < 20))
   claim if succeeds { has_moved_to(old db, db, id, :open) }
 
   var talk = access.own_talk(db, user, id)
   if db.is_finished(id) {
     fail calls.forbidden("This talk's curves have been drawn, so it can't be reopened.")
+  }
+
+  open_count = db.talks.count_by(it => it.open, user.id)
+  if talk.stage is not :open and open_count >= max_open_talks_each {
+    fail calls.forbidden("You can have up to {max_open_talks_each} talks open. Close one first.")
   }
 
   talk.stage = :open

@@ -17,12 +17,19 @@ pub type Stage = draft | open | closed
 
 pub data Talk { speaker_id: Text, outline: Outline, stage: Stage = :draft }
 
-pub data TalkIndexes { speaker: store.Index<Text>, open: store.Index<Text> }
+pub data TalkIndexes {
+  speaker: store.Index<Text>,
+  open: store.Index<Text>,        // by speaker
+  open_by_id: store.Index<Text>,  // which is the order that they were added in
+}
 
 pub TalkIndexes is store.Indexes<Text, Talk> {
-  fn add_keys(edit self, _id: Text, talk: Talk) {
+  fn add_keys(edit self, id: Text, talk: Talk) {
     @speaker.add(talk.speaker_id)
-    if talk.stage is :open { @open.add(talk.speaker_id) }
+    if talk.stage is :open {
+      @open.add(talk.speaker_id)
+      @open_by_id.add(id)
+    }
   }
 }
 

@@ -2,6 +2,7 @@
 import calls { Edit }
 import server/backend { Tx, User }
 import ../share/outline { Outline }
+import ../share/quotas { max_talks_each }
 import ../share/report { Report }
 import ./access
 import ./account
@@ -67,6 +68,10 @@ export query outline_to_edit(user: User, db: State, id: Text) -> Outline {
 
 // Returns the new draft's id.
 export mutation create(user: User, edit db: State, edit tx: Tx, outline: Outline) -> Text {
+  if db.talks.count_by(it => it.speaker, user.id) >= max_talks_each {
+    fail calls.forbidden("You can keep up to {max_talks_each} talks. Delete one to make room.")
+  }
+
   id = tx.new_id()
   db.talks.insert(id, state.Talk { speaker_id: user.id, outline })
   id

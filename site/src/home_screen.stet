@@ -1,5 +1,6 @@
 // The first screen, which lists the talks that concern this person.
 import icons { Icon }
+import ../../share/quotas { max_waiting_talks }
 import ../../share/report { min_reports }
 import ../../src/talks { Talk }
 import ./layout { Shell }
@@ -16,6 +17,11 @@ view HomeScreen() at "/" in Shell {
   <section id="to-report-on">
     <h2>"Were you there?"</h2>
     <TalkCards talks={@overview.to_report_on}>"No talk is waiting for your report."</TalkCards>
+    if @overview.to_report_on.size == max_waiting_talks {
+      <p class="muted">
+        "Only the latest talks are listed. For another, ask its speaker for the link."
+      </p>
+    }
   </section>
   <section id="mine">
     <h2>"Your talks"</h2>
