@@ -1,8 +1,8 @@
-// Scenes in which some people add as many talks as they can.
-import calls { Seen }
+// Scenes in which some people take as much of the server as they can.
+import calls { Edit, Seen }
 import tasks
 import test_tabs { css }
-import server/scenarios { TestClient }
+import server/scenarios { TestClient, wait }
 import ../share/outline { Title, sample_outline }
 import ./account { joined }
 import ./main { play }
@@ -75,5 +75,27 @@ test "of three talks that are opened at once, just one takes the place that a cl
     })
 
     expect replies.map(reply => reply.status()).sorted() == [200, 403, 403]
+  })
+}
+
+// The server keeps each save's reply for a day, in case it's asked again, and this one's is the
+// whole outline.
+test "nobody can fill the server by saving one talk over and over" {
+  set_time_limit(2m)
+  play(() => {
+    eve = joined("eve")
+    id = eve.send(Server.talks.create(sample_outline()))
+    saving = Server.talks.update(id, Edit.of(sample_outline(), sample_outline()))
+    for number in 0..2000 {
+      _ = eve.with_header("idempotency-key", "k{number}").send(saving)
+    }
+
+    one_more = eve.with_header("idempotency-key", "more")
+    expect one_more.post_call(saving).status() == 429
+
+    adding = Server.talks.create(sample_outline())
+    _ = joined("ann").with_header("idempotency-key", "first").send(adding)
+    wait(25h)
+    _ = one_more.send(saving)
   })
 }
