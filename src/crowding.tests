@@ -86,7 +86,9 @@ test "nobody can fill the server by saving one talk over and over" {
     eve = joined("eve")
     id = eve.send(Server.talks.create(sample_outline()))
     saving = Server.talks.update(id, Edit.of(sample_outline(), sample_outline()))
-    for number in 0..2000 {
+
+    // Adding the talk was the first of the day's saves.
+    for number in 2..=2000 {
       _ = eve.with_header("idempotency-key", "k{number}").send(saving)
     }
 
