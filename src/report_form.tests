@@ -167,6 +167,25 @@ test "if the speaker shortens the talk meanwhile, the listener is told and can m
   })
 }
 
+test "marks that were left unsent aren't quietly moved to other sections" {
+  play(() => {
+    (bo, id, tab) = listening()
+    tab.click("No, I'm an outsider")
+    tab.click("Lost for all of 2, Braiding")
+    wait(2s)
+    tab.click("Talks")
+    var shorter = sample_outline()
+    _ = shorter.sections.remove(0)
+    _ = signed_in("ann").send(Server.talks.update(id, Edit.of(sample_outline(), shorter)))
+    wait(15s)
+
+    tab.click("Anyons")
+    tab.click("Send report")
+    expect saved_report(bo, id) is none
+    expect tab.has_text(css("aside"), "The speaker has changed the sections.")
+  })
+}
+
 test "marks that haven't been sent outlast a reload, and a missing answer is pointed out" {
   play(() => {
     (bo, id, tab) = listening()
