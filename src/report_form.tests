@@ -2,7 +2,7 @@
 import calls { Edit }
 import test_tabs { BrowserTab, css }
 import server/scenarios { TestClient, wait }
-import ../share/outline { sample_outline }
+import ../share/outline { Outline, Section, Sections, sample_outline }
 import ../share/report { Report }
 import ../share/stretches { Stretch, spans }
 import ./account { joined, signed_in }
@@ -183,6 +183,52 @@ test "marks that were left unsent aren't quietly moved to other sections" {
     tab.click("Send report")
     expect saved_report(bo, id) is none
     expect tab.has_text(css("aside"), "The speaker has changed the sections.")
+  })
+}
+
+type Absence = stays | follows_a_link | reloads | closes_the_tab
+type Revision = nothing | new_date | retimed | reordered | removed
+
+fn revised(revision: Revision) -> Outline {
+  var outline = sample_outline()
+  var sections: List<Section> = copy outline.sections
+  match revision {
+    :nothing => {}
+    :new_date => outline.date = outline.date.plus_days(1) else never
+    :retimed => sections[0].minutes = 6
+    :reordered => sections.swap(0, 1)
+    :removed => _ = sections.remove(0)
+  }
+
+  Outline { ..outline, sections: Sections(sections) }
+}
+
+test "however a listener comes back, they're stopped once if the sections changed under their marks" {
+  (absence, revision) = (each(Absence.all), each(Revision.all))
+  play(() => {
+    var (bo, id, tab) = listening()
+    tab.click("No, I'm an outsider")
+    tab.click("Lost for all of 2, Braiding")
+    wait(2s)
+    if absence is :follows_a_link { tab.click("Talks") }
+    if absence is :closes_the_tab { tab.close() }
+    _ = signed_in("ann").send(Server.talks.update(id, Edit.of(sample_outline(), revised(revision))))
+    wait(15s)
+    match absence {
+      :stays => {}
+      :follows_a_link => tab.click("Anyons")
+      :reloads => tab.reload()
+      :closes_the_tab => tab = bo.open_tab("/talks/{id}")
+    }
+
+    tab.click("Send report")
+    if revision is not :nothing | :new_date {
+      expect saved_report(bo, id) is none
+      wait(2s)
+      tab.click("Send report")
+    }
+
+    expect saved_report(bo, id)?.stretches == spans([(4, 10)])
   })
 }
 
