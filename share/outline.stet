@@ -1,5 +1,6 @@
 // A talk as its speaker lists it. Time is counted in whole minutes from the start, so minute 0 is
 // the first.
+import json { Json }
 import time
 
 pub const max_sections = 40
@@ -13,6 +14,8 @@ pub type SectionMinutes = Int where 1 <= it <= 60, "Enter 1 to 60."
 
 // The id only tells the editor's rows apart. Everywhere else a section is known by its position.
 pub data Section { key id: Int, title: Title, minutes: SectionMinutes }
+
+Section is Json
 
 pub type Sections = List<Section>
   where 1 <= it.size <= max_sections, "List from 1 to 40 sections.",

@@ -158,7 +158,8 @@ test "if the speaker shortens the talk meanwhile, the listener is told and can m
     wait(15s)
 
     tab.click("Send report")
-    expect tab.has_text(css("body"), "has changed since") and saved_report(bo, id) is none
+    expect tab.has_text(css("aside"), "The speaker has changed the sections.")
+    expect saved_report(bo, id) is none
     tab.click("Send report")
     expect tab.is_visible("You've marked minutes that are past the end of the talk.")
     tab.click("Unmark minutes 19 to 20")

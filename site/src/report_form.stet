@@ -1,11 +1,13 @@
 // The form in which a listener writes their report, or changes it.
-import calls
+import calls { Seen }
 import drafts
 import editing { Draft }
+import storage
 import widgets/dialog
 import widgets/toasts
-import ../../share/outline { Outline }
+import ../../share/outline { Outline, Sections }
 import ../../share/report { Background, Report }
+import ../../share/stretches { Stretch }
 import ../../src/reports
 import ./marker { Marker }
 import ./stretch_list { StretchList }
@@ -13,7 +15,20 @@ import ./stretch_list { StretchList }
 pub view ReportForm(id: Str, outline: Outline, saved: Report?) {
   var draft = Draft.of(saved)
   live marks = @draft.stretches.value() else []
-  live sections = calls.deciding_on(outline.sections)
+  live sections = outline.sections
+
+  // Unsent marks outlast this view, so the sections that they were made on are kept as long.
+  live marked_on = storage.slot<Sections?>("sections marked in {id}", none)
+  live has_unsent_marks = saved is none and not @marks.is_empty()
+
+  fn set_marks(stretches: List<Stretch>) {
+    if not @has_unsent_marks { @marked_on.set(@sections) }
+    @draft.stretches.set(stretches)
+  }
+
+  fn sections_seen() -> Seen<Sections> {
+    Seen.of(if @has_unsent_marks { @marked_on.value else @sections } else { @sections })
+  }
 
   <div class="with-aside">
     <div class="stack">
@@ -23,7 +38,7 @@ pub view ReportForm(id: Str, outline: Outline, saved: Report?) {
           "Each box is a minute. Press or drag across those that you couldn't follow. Roughly is fine."
         </p>
       </hgroup>
-      <Marker sections={outline.sections} marks={@marks} on.mark={@draft.stretches.set(value)}/>
+      <Marker sections={outline.sections} marks={@marks} on.mark={set_marks(value)}/>
     </div>
     <aside class="card stack">
       <header class="row">
@@ -34,7 +49,13 @@ pub view ReportForm(id: Str, outline: Outline, saved: Report?) {
         edits={edit @draft}
         key={id}
         on.submit={
-          await Server.reports.send(id, @sections.seen, form)
+          await Server.reports.send(id, sections_seen(), form) catch error {
+            // They're now shown the new sections and told, so their next press goes through.
+            if error.code == "changed_elsewhere" { @marked_on.set(@sections) }
+            fail error
+          }
+
+          @marked_on.set(none)
           toasts.show("Thank you. Your report is saved.", kind: :success)
         }
       >
@@ -42,7 +63,7 @@ pub view ReportForm(id: Str, outline: Outline, saved: Report?) {
         <StretchList
           sections={outline.sections}
           marks={@marks}
-          on.mark={@draft.stretches.set(value)}
+          on.mark={set_marks(value)}
         />
         <drafts.Autosave name="report"/>
         <div class="row">
