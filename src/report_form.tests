@@ -147,6 +147,23 @@ test "a listener changes their report and then withdraws it, and is told where i
   })
 }
 
+test "withdrawing clears unsaved changes too, and the next report goes through" {
+  play(() => {
+    (bo, id, tab) = listening()
+    tab.click("No, I'm an outsider")
+    tab.click("Send report")
+    tab.click(cell(7))
+    tab.click("Withdraw")
+    tab.click("Withdraw it")
+    wait(2s)
+
+    tab.click("Yes, I'm a specialist")
+    tab.click(cell(9))
+    tab.click("Send report")
+    expect saved_report(bo, id) == Report { background: :specialist, stretches: spans([(9, 10)]) }
+  })
+}
+
 test "if the speaker shortens the talk meanwhile, the listener is told and can mend their marks" {
   play(() => {
     (bo, id, tab) = listening()
