@@ -113,6 +113,7 @@ view WithdrawButton(id: Str, saved: Report?) {
         is_destructive: true,
       ) {
         await Server.reports.withdraw(id, @decision.seen)
+        form.reset()
       }
     }
   >
