@@ -100,6 +100,19 @@ test "the stopwatch fills in how long each section took" {
   })
 }
 
+test "the stopwatch is still running after a reload" {
+  play(() => {
+    ann = joined("ann")
+    tab = ann.open_tab("/talks/{ann.send(Server.talks.create(sample_outline()))}/edit")
+    tab.click("Time it as I speak")
+    wait(10m)
+    tab.click("Next: Braiding")
+    wait(5m)
+    tab.reload()
+    expect tab.is_visible("Section 2 of 4") and tab.texts(css("[role=timer]")) == ["5:00"]
+  })
+}
+
 test "an unsaved outline outlasts a reload, but not Cancel" {
   play(() => {
     tab = joined("ann").open_tab("/new")
