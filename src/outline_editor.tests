@@ -113,6 +113,51 @@ test "the stopwatch is still running after a reload" {
   })
 }
 
+type Interruption = reload | back | closed_tab
+
+test "whatever interrupts the stopwatch, and in whichever section, it gives the same times" {
+  (interruption, interrupted, is_new) = (each(Interruption.all), each(0..2), each(false, true))
+  play(() => {
+    ann = joined("ann")
+    var tab = ann.open_tab("/")
+    tab.click("New talk")
+    tab.type("Title", "Anyons")
+    tab.type("Title of section 1", "Motivation")
+    tab.click("Add a section")
+    tab.type("Title of section 2", "Braiding")
+    if not is_new {
+      tab.click("Save draft")
+      tab.click("Edit")
+    }
+
+    address = tab.address()
+    tab.click("Time it as I speak")
+    for position, button in ["Next: Braiding", "Finish"] {
+      wait(3m + 4m * position)
+      if position == interrupted {
+        match interruption {
+          :reload => tab.reload()
+          :back => {
+            tab.back()
+            tab.click(if is_new { "New talk" } else { "Edit" })
+          }
+          :closed_tab => {
+            tab.close()
+            tab = ann.open_tab(address)
+          }
+        }
+      }
+
+      tab.click(button)
+    }
+
+    tab.click(if is_new { "Save draft" } else { "Save" })
+    expect tab.texts(css(".sections li")) == ["1 Motivation 0–3 min", "2 Braiding 3–10 min"]
+    tab.visit(address)
+    expect tab.count(css("[role=timer]")) == 0
+  })
+}
+
 test "an unsaved outline outlasts a reload, but not Cancel" {
   play(() => {
     tab = joined("ann").open_tab("/new")
