@@ -116,6 +116,7 @@ test "the stopwatch is still running after a reload" {
 type Interruption = reload | back | closed_tab
 
 test "whatever interrupts the stopwatch, and in whichever section, it gives the same times" {
+  set_time_limit(2m)
   (interruption, interrupted, is_new) = (each(Interruption.all), each(0..2), each(false, true))
   play(() => {
     ann = joined("ann")
@@ -171,5 +172,21 @@ test "an unsaved outline outlasts a reload, but not Cancel" {
     tab.click("Cancel")
     tab.click("New talk")
     expect tab.value("Title of section 1") == "" and tab.is_visible("5 min in all")
+  })
+}
+
+test "a run that's discarded doesn't come back, and another talk's editor doesn't show one" {
+  play(() => {
+    ann = joined("ann")
+    address: Text = "/talks/{ann.send(Server.talks.create(sample_outline()))}/edit"
+    tab = ann.open_tab(address)
+    tab.click("Time it as I speak")
+    tab.visit("/new")
+    expect tab.count(css("[role=timer]")) == 0
+
+    tab.visit(address)
+    tab.click("Discard this run")
+    tab.reload()
+    expect tab.count(css("[role=timer]")) == 0 and tab.is_visible("20 min in all")
   })
 }

@@ -1,11 +1,13 @@
 // The fields of a talk's outline, for a new talk or a saved one.
 import editing { Draft }
 import icons { Icon }
+import router
+import storage
 import extra/sortable { Sortable }
 import widgets/toasts
 import ../../share/outline { Outline, Section, SectionMinutes, max_sections }
 import ./layout { Field }
-import ./stopwatch { Stopwatch }
+import ./stopwatch { Run, Stopwatch }
 import ./talk_parts { SectionNumber }
 
 const usual_minutes = 5
@@ -79,10 +81,11 @@ pub view OutlineFields(edit outline: Draft<Outline>) {
 }
 
 view TimingButton(edit outline: Draft<Outline>) {
-  var is_timing = false
+  // This is kept on the device, since losing it would mean giving the talk again.
+  live timing = storage.slot<Run?>("stopwatch at {router.segments().join("/")}", none)
 
   fn use_times(lengths: [SectionMinutes]) {
-    @is_timing = false
+    @timing.set(none)
 
     // An edit from another device may have removed a section meanwhile.
     for position in 0..min(lengths.size, @outline.sections.size) {
@@ -92,15 +95,17 @@ view TimingButton(edit outline: Draft<Outline>) {
     toasts.show("The times are filled in. Save to keep them.")
   }
 
-  <button type="button" class="ghost" on.click={@is_timing = true}>
+  <button type="button" class="ghost" on.click={@timing.set(Run { started: Clock.now() })}>
     <Icon name={icons.timer}/>
     "Time it as I speak"
   </button>
-  if @is_timing {
+  if @timing.value is some(run) {
     <Stopwatch
       titles={@outline.sections.map(section => Text(section.title.text()))}
+      run={run}
+      on.step={@timing.set(value)}
       on.finish={use_times(value)}
-      on.cancel={@is_timing = false}
+      on.cancel={@timing.set(none)}
     />
   }
 }

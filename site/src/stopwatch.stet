@@ -1,6 +1,13 @@
 // Times each section while the talk is given, since every figure rests on those times.
+import json { Json }
 import widgets/dialog
 import ../../share/outline { SectionMinutes }
+
+// When the talk began, and when each section so far ended. These are times of day, which keep
+// running while a phone sleeps.
+pub data Run { started: Moment, ends: List<Moment> = [] }
+
+Run is Json
 
 // `ends` has the time from the start of the talk to the end of each section. It's those that are
 // rounded, and not the lengths, so that the errors don't add up.
@@ -21,25 +28,38 @@ fn clock_face(time: Duration) -> Text {
   "{seconds / 60}:{(seconds % 60).zero_pad(2)}"
 }
 
-// It starts as soon as it's drawn. `on.finish` gets the length of each of the `titles`.
-pub view Stopwatch(titles: [Text], on.finish: List<SectionMinutes>, on.cancel) {
-  // This goes by the time of day, which keeps running while a phone sleeps.
-  var started = Clock.now()
-  var elapsed = 0s
-  var ends = List<Duration>()
-  live current = @ends.size
+// `on.finish` gets the length of each of the `titles`.
+pub view Stopwatch(
+  titles: [Text],
+  run: Run,
+  on.step: Run,
+  on.finish: List<SectionMinutes>,
+  on.cancel,
+) {
+  var now = Clock.now()
+  live current = run.ends.size
 
   task tick {
     loop {
       await sleep(1s)
-      @elapsed = Clock.now() - @started
+      @now = Clock.now()
     }
   }
 
   fn end_section() {
-    @elapsed = Clock.now() - @started
-    @ends.push(@elapsed)
-    if @ends.size >= titles.size { on.finish(whole_minutes(@ends)) }
+    @now = Clock.now()
+    ends = run.ends + [@now]
+    if ends.size >= titles.size {
+      on.finish(whole_minutes(ends.map(end => end - run.started)))
+    } else {
+      on.step(Run { ..run, ends })
+    }
+  }
+
+  fn go_back() {
+    var earlier = copy run
+    _ = earlier.ends.pop()
+    on.step(earlier)
   }
 
   // Escape does nothing, since a stray press would lose the whole run.
@@ -47,13 +67,13 @@ pub view Stopwatch(titles: [Text], on.finish: List<SectionMinutes>, on.cancel) {
     <div class="stopwatch">
       <p class="muted">"Section {@current + 1} of {titles.size}"</p>
       <h2>{titles.get(@current) else ""}</h2>
-      <p role="timer">{clock_face(@elapsed - (@ends.last() else 0s))}</p>
-      <p class="muted">"{clock_face(@elapsed)} since you began"</p>
+      <p role="timer">{clock_face(@now - (run.ends.last() else run.started))}</p>
+      <p class="muted">"{clock_face(@now - run.started)} since you began"</p>
       <button type="button" class="primary" autofocus on.click={end_section()}>
         if titles.get(@current + 1) is some(next) { "Next: {next}" } else { "Finish" }
       </button>
       <div class="row">
-        <button type="button" class="ghost" disabled={@current == 0} on.click={_ = @ends.pop()}>
+        <button type="button" class="ghost" disabled={@current == 0} on.click={go_back()}>
           "Back a section"
         </button>
         <button type="button" class="ghost" on.click={on.cancel()}>"Discard this run"</button>
