@@ -4,7 +4,7 @@
 //     specialists   nothing;  5–7 and 19–20
 //     outsiders     3–20;  6–12;  6–10
 import test_tabs { BrowserTab, css, in_row, open_tab }
-import server/scenarios
+import server/scenarios { wait }
 import ../share/findings { sample_reports }
 import ../share/outline { Outline, Section, Sections, Title, sample_outline }
 import ../share/report { Report }
@@ -127,6 +127,18 @@ test "the ranking has each section that cost anything, with its reasons and each
     expect tab.has_text(css("figcaption"), "“Braiding” lost 3 of 5 listeners, who missed 12 min")
     tab.click("Listeners lost")
     expect tab.texts(css(".ranking .section button")) == ["Motivation", "Outlook", "Braiding"]
+  })
+}
+
+test "the keyboard can find out each group's part of a section's cost" {
+  play(() => {
+    tab = speakers_tab(sample_reports())
+    tab.press_in("Braiding", "tab")
+    wait(1s)
+    expect tab.texts(css("[role=tooltip]")) == ["2 min missed by specialists"]
+    tab.press("tab")
+    wait(1s)
+    expect tab.texts(css("[role=tooltip]")) == ["10 min missed by outsiders"]
   })
 }
 
