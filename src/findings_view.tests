@@ -142,6 +142,27 @@ test "the keyboard can find out each group's part of a section's cost" {
   })
 }
 
+test "on every screen, whatever has a tooltip can take the focus" {
+  play(() => {
+    ann = joined("ann")
+    (finished, open) = (finished_talk(ann, sample_reports()), opened_talk(ann))
+    screens: List<Text> = [
+      "/",
+      "/example",
+      "/new",
+      "/talks/{finished}",
+      "/talks/{open}",
+      "/talks/{open}/edit",
+    ]
+    for tab in [ann.open_tab("/"), joined("bo").open_tab("/"), open_tab("/", browser: "visitor")] {
+      for screen in screens {
+        tab.visit(screen)
+        expect tab.count(css("[data-tip]:not(button, a[href], input, [tabindex='0'])")) == 0
+      }
+    }
+  })
+}
+
 // There are twelve sections of three minutes, so that "10" would come before "2" if they were
 // sorted as text, and their titles run backward through the alphabet.
 test "tied sections share a rank and keep the talk's order, however the ranking is sorted" {
