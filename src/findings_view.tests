@@ -4,7 +4,7 @@
 //     specialists   nothing;  5–7 and 19–20
 //     outsiders     3–20;  6–12;  6–10
 import test_tabs { BrowserTab, css, in_row, open_tab }
-import server/scenarios { wait }
+import server/scenarios
 import ../share/findings { sample_reports }
 import ../share/outline { Outline, Section, Sections, Title, sample_outline }
 import ../share/report { Report }
@@ -87,7 +87,7 @@ test "a lone specialist gets no curve, and the speaker is told why" {
     tab = speakers_tab(reports)
     expect tab.texts(css(".legend li")) == ["Everyone (5) 70%"] and tab.count(css(".curve")) == 1
     expect tab.has_text(css(".alert"), "one of those groups is a single person")
-    expect tab.count(css(".track .outsiders, .track .specialists")) == 0
+    expect tab.count(css(".track .outsiders, .track .specialists, .split")) == 0
   })
 }
 
@@ -113,9 +113,9 @@ test "the ranking has each section that cost anything, with its reasons and each
   play(() => {
     tab = speakers_tab(sample_reports())
     expect tab.texts(css(".ranking tbody tr")) == [
-      "1 Motivation Section 1, 0–4 min 1 17",
-      "2 Braiding Section 2, 4–10 min Unfamiliar terms or notation (2) · Too fast (1) 3 12",
-      "3 Outlook Section 4, 18–20 min Too fast (1) 1 1",
+      "1 Motivation Section 1, 0–4 min 1 17 0 by specialists, 17 by outsiders",
+      "2 Braiding Section 2, 4–10 min Unfamiliar terms or notation (2) · Too fast (1) 3 12 2 by specialists, 10 by outsiders",
+      "3 Outlook Section 4, 18–20 min Too fast (1) 1 1 1 by specialists, 0 by outsiders",
     ]
 
     specialists = in_row("Braiding", css(".specialists"))
@@ -130,15 +130,13 @@ test "the ranking has each section that cost anything, with its reasons and each
   })
 }
 
-test "the keyboard can find out each group's part of a section's cost" {
+test "each group's part of a section's cost can be read without a mouse" {
   play(() => {
-    tab = speakers_tab(sample_reports())
-    tab.press_in("Braiding", "tab")
-    wait(1s)
-    expect tab.texts(css("[role=tooltip]")) == ["2 min missed by specialists"]
-    tab.press("tab")
-    wait(1s)
-    expect tab.texts(css("[role=tooltip]")) == ["10 min missed by outsiders"]
+    expect speakers_tab(sample_reports()).texts(css(".ranking .split")) == [
+      "0 by specialists, 17 by outsiders",
+      "2 by specialists, 10 by outsiders",
+      "1 by specialists, 0 by outsiders",
+    ]
   })
 }
 

@@ -17,6 +17,7 @@
 
 .cost { display: flex; align-items: center; gap: .6rem; min-width: 11rem }
 .cost b { min-width: 2em; text-align: end }
+.split { display: block; font-weight: 400; text-align: start; white-space: normal }
 .track { flex: 1; display: flex; gap: 1px; height: .8rem }
 .track span { min-width: 2px; border-radius: 2px; background: var(--group, var(--lost)) }
 

@@ -85,18 +85,20 @@ view CostBar(section: SectionFindings, most: Int) {
     </span>
     <b>"{section.minutes_missed}"</b>
   </div>
+  if section.outsider_minutes is some(of_outsiders) {
+    <small class="split muted">
+      "{section.minutes_missed - of_outsiders} by specialists, {of_outsiders} by outsiders"
+    </small>
+  }
 }
 
 view BarPart(group: Literal, minutes: Int, most: Int) {
-  live label = "{minutes} min missed by {group}"
-
   if minutes > 0 {
     <span
       class={group}
       style.width="{percent(minutes, most)}%"
       role="img"
-      aria-label={@label}
-      data-tip={@label}
+      aria-label="{minutes} min missed by {group}"
     ></span>
   }
 }
