@@ -12,6 +12,13 @@ pub fn sample_outline(title: Title = "Anyons") -> Outline {
   }
 }
 
+// Its first and third sections have the same id.
+pub fn outline_with_twins() -> Outline {
+  var sections: List<Section> = copy sample_outline().sections
+  sections[2].id = sections[0].id
+  Outline { ..sample_outline(), sections: Sections(sections) }
+}
+
 fn equal_sections(count: Size, minutes: SectionMinutes) -> List<Section> {
   List.filled_by(count, id => Section { id, title: "Part", minutes })
 }

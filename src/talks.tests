@@ -2,7 +2,7 @@ import calls { Seen }
 import test_tabs { css }
 import time
 import server/scenarios { TestClient, anonymous, kill, start }
-import ../share/outline { sample_outline }
+import ../share/outline { outline_with_twins, sample_outline }
 import ./account { joined, signed_in }
 import ./main { play }
 import ./reports { reporting }
@@ -18,6 +18,16 @@ test "a talk is added once, even if it's sent again after the server is killed" 
     start([])
     expect same_call.send(Server.talks.create(sample_outline())) == id
     expect signed_in("ann").send(Server.talks.overview()).mine.size == 1
+  })
+}
+
+test "an outline is refused if the editor couldn't tell two of its sections apart" {
+  play(() => {
+    ann = joined("ann")
+    expect ann.send(Server.talks.create(outline_with_twins())) fails e and e.kind is :invalid
+    id = ann.send(Server.talks.create(sample_outline()))
+    editing = Server.talks.update(id, Edit.of(sample_outline(), outline_with_twins()))
+    expect ann.send(editing) fails e and e.kind is :invalid
   })
 }
 
