@@ -32,6 +32,19 @@ pub fn Outline.length(self) -> Int {
   length_of(@sections)
 }
 
+// This isn't a `where`, since a server has to start with an outline that was saved without the test.
+pub fn Outline.has_distinct_ids(self) -> Bool {
+  claim result == every j in 0..@sections.size {
+    every i in 0..j { @sections[i].id != @sections[j].id }
+  }
+
+  for j in 0..@sections.size {
+    if @sections[..j].any(earlier => earlier.id == @sections[j].id) { return false }
+  }
+
+  true
+}
+
 // The minute at which a section begins.
 pub fn start_of(sections: [Section], position: Size) -> Int { length_of(sections[..position]) }
 

@@ -153,6 +153,14 @@ pub State is saved_state.Stored {
     kept_few_open = tx.keeps_rule("a speaker can only have so many talks open", few_are_open)
     proved require kept_few_open
 
+    ids_differ = talks.all_new_values(
+      before.talks,
+      talk => talk.outline,
+      outline => outline.has_distinct_ids(),
+    )
+    kept_ids_apart = tx.keeps_rule("each of a talk's sections has its own id", ids_differ)
+    proved require kept_ids_apart
+
     outline_is_fixed = talks.all_changes(before.talks, (id, old_talk, new_talk) => {
       (some(was), some(now)) = (old_talk, new_talk) else return true
       before.report_count(id) == 0 or now.outline == was.outline

@@ -1,6 +1,6 @@
 // These tests break each rule in `State.rules` on purpose. The mutations never do, so nothing else
 // would notice if a rule were weakened or removed.
-import ../share/outline { sample_outline }
+import ../share/outline { outline_with_twins, sample_outline }
 import ../share/report { Report }
 import ../share/stretches { Minute, spans }
 
@@ -66,6 +66,11 @@ test "a speaker who had too many before there were quotas can close or delete th
   before = with_talks(400, :open)
   expect is_allowed(before, "ann", db => db.talks.put("talk0", talk_by("ann", :closed)))
   expect is_allowed(before, "ann", db => db.talks.remove("talk0"))
+}
+
+test "each of a talk's sections has its own id" {
+  twins = Talk { ..talk_by("ann"), outline: outline_with_twins() }
+  expect not is_allowed(with_talk(:draft), "ann", db => db.talks.put(each("talk", "new"), twins))
 }
 
 test "an outline doesn't change while it has reports" {
