@@ -66,12 +66,17 @@ export query outline_to_edit(user: User, db: State, id: Text) -> Outline {
   access.talk_to_edit(db, user, id).outline
 }
 
+fn check_ids(outline: Outline) {
+  if not outline.has_distinct_ids() { fail calls.invalid("Two sections have the same id.") }
+}
+
 // Returns the new draft's id.
 export mutation create(user: User, edit db: State, edit tx: Tx, outline: Outline) -> Text {
   if db.talks.count_by(it => it.speaker, user.id) >= max_talks_each {
     fail calls.forbidden("You can keep up to {max_talks_each} talks. Delete one to make room.")
   }
 
+  check_ids(outline)
   id = tx.new_id()
   db.talks.insert(id, state.Talk { speaker_id: user.id, outline })
   id
@@ -80,6 +85,7 @@ export mutation create(user: User, edit db: State, edit tx: Tx, outline: Outline
 export mutation update(user: User, edit db: State, id: Text, change: Edit<Outline>) -> Outline {
   var talk = access.talk_to_edit(db, user, id)
   talk.outline = change.over(talk.outline)
+  check_ids(talk.outline)
   db.talks.put(id, talk)
   talk.outline
 }
