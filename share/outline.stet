@@ -32,7 +32,8 @@ pub fn Outline.length(self) -> Int {
   length_of(@sections)
 }
 
-// This isn't a `where`, since a server has to start with an outline that was saved without the test.
+// This isn't a `where`, since a server has to start with an outline that was saved without the
+// test.
 pub fn Outline.has_distinct_ids(self) -> Bool {
   claim result == every j in 0..@sections.size {
     every i in 0..j { @sections[i].id != @sections[j].id }

@@ -27,6 +27,7 @@ pub view ReportForm(id: Str, outline: Outline, saved: Report?) {
   }
 
   fn sections_seen() -> Seen<Sections> {
+    // allow(unchecked-edit): `marked_on` covers a refresh, and with no marks any outline will do.
     Seen.of(if @has_unsent_marks { @marked_on.value else @sections } else { @sections })
   }
 
@@ -60,11 +61,7 @@ pub view ReportForm(id: Str, outline: Outline, saved: Report?) {
         }
       >
         <BackgroundField background={edit @draft.background}/>
-        <StretchList
-          sections={outline.sections}
-          marks={@marks}
-          on.mark={set_marks(value)}
-        />
+        <StretchList sections={outline.sections} marks={@marks} on.mark={set_marks(value)}/>
         <drafts.Autosave name="report"/>
         <div class="row">
           <button class="primary">
