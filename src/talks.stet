@@ -33,8 +33,19 @@ fn shown(db: State, user: User, id: Str) -> Talk {
   }
 }
 
+// Whether each is a saved talk, and none is someone else's draft.
+spec fn are_visible(db: State, user: User, listed: [Talk]) -> Bool {
+  every talk in listed {
+    db.talks.row(talk.id) is some(saved)
+      and talk.outline == saved.outline
+      and (saved.speaker_id == user.id or saved.stage != :draft)
+  }
+}
+
 // Of two talks on one day, the one that was added later comes first.
 fn newest_first(db: State, user: User, ids: [Text]) -> List<Talk> {
+  claim if succeeds { result.size == ids.size and are_visible(db, user, result) }
+
   ids.map(id => shown(db, user, id)).sorted_by(talk => (talk.outline.date, talk.id[..])).reversed()
 }
 
@@ -48,12 +59,22 @@ export query get(user: User, db: State, id: Text) -> Talk {
     }
   }
 
+  claim if succeeds and db.talks.row(id) is some(saved) {
+    result.id == id and result.speaker == (db.names.row(saved.speaker_id) else "")
+  }
+
   shown(db, user, id)
 }
 
 export query overview(user: User, db: State) -> Overview {
   // This is the only list that other people can add to.
   claim if succeeds { result.to_report_on.size <= 100 }
+
+  claim if succeeds {
+    are_visible(db, user, result.mine)
+      and are_visible(db, user, result.to_report_on)
+      and are_visible(db, user, result.reported_on)
+  }
 
   Overview {
     mine: newest_first(db, user, access.own_talk_ids(db, user)),
@@ -62,7 +83,14 @@ export query overview(user: User, db: State) -> Overview {
   }
 }
 
+spec fn may_edit(db: State, user: User, id: Str) -> Bool {
+  db.talks.row(id)?.speaker_id == user.id and db.reports.count_in(:under(id)) == 0
+}
+
 export query outline_to_edit(user: User, db: State, id: Text) -> Outline {
+  claim succeeds == may_edit(db, user, id)
+  claim if succeeds { db.talks.row(id)?.outline == result }
+
   access.talk_to_edit(db, user, id).outline
 }
 
@@ -72,6 +100,14 @@ fn check_ids(outline: Outline) {
 
 // Returns the new draft's id.
 export mutation create(user: User, edit db: State, edit tx: Tx, outline: Outline) -> Text {
+  claim succeeds
+    == ((old db).talks.count_by(it => it.speaker, user.id) < 300 and outline.has_distinct_ids())
+  claim if succeeds {
+    db.talks.row(result) == state.Talk { speaker_id: user.id, outline, stage: :draft }
+      and (old db).talks.row(result) is none
+      and db.talks.differs_only_at((old db).talks, result)
+  }
+
   if db.talks.count_by(it => it.speaker, user.id) >= max_talks_each {
     fail calls.forbidden("You can keep up to {max_talks_each} talks. Delete one to make room.")
   }
@@ -83,6 +119,21 @@ export mutation create(user: User, edit db: State, edit tx: Tx, outline: Outline
 }
 
 export mutation update(user: User, edit db: State, id: Text, change: Edit<Outline>) -> Outline {
+  claim succeeds
+    == (may_edit(old db, user, id)
+      and (old db).talks.row(id) is some(saved)
+      and change.over(saved.outline) returns written
+      and written.has_distinct_ids())
+
+  // Only the outline changes, so editing a draft can't show it to anyone.
+  claim if succeeds {
+    (old db).talks.row(id) is some(saved)
+      and change.over(saved.outline) returns written
+      and result == written
+      and db.talks.row(id) == state.Talk { ..saved, outline: written }
+      and db.talks.differs_only_at((old db).talks, id)
+  }
+
   var talk = access.talk_to_edit(db, user, id)
   talk.outline = change.over(talk.outline)
   check_ids(talk.outline)

@@ -77,6 +77,16 @@ test "a closed talk is listed only for its speaker and those who reported, but i
   })
 }
 
+test "a listener is shown the speaker's name, and not their own" with test_tabs {
+  play(() => {
+    _ = opened_talk(joined("ann"))
+    tab = joined("bo").open_tab("/")
+    expect tab.is_visible("ann · Mar 1, 2027 · 20 min")
+    tab.click("Anyons")
+    expect tab.is_visible("ann · Mar 1, 2027 · 20 min")
+  })
+}
+
 test "a speaker's talks are listed by date, and each shows when its sections run" with test_tabs {
   play(() => {
     ann = joined("ann")
