@@ -88,7 +88,8 @@ spec fn may_edit(db: State, user: User, id: Str) -> Bool {
 }
 
 export query outline_to_edit(user: User, db: State, id: Text) -> Outline {
-  claim succeeds == may_edit(db, user, id)
+  // A refusal would take the editor away, and the stopwatch with it. So no listener can cause one.
+  claim succeeds == (db.talks.row(id)?.speaker_id == user.id)
   claim if succeeds { db.talks.row(id)?.outline == result }
 
   access.talk_to_edit(db, user, id).outline

@@ -1,11 +1,13 @@
 // Scenes in which a speaker times a talk that listeners can report on.
+import calls { Seen }
 import test_tabs { css }
 import server/scenarios { wait }
 import ../share/outline { sample_outline }
+import ../share/report { Report }
 import ../share/stretches { spans }
 import ./account { joined }
 import ./main { play }
-import ./reports { reporting, saved_report }
+import ./reports { reporting, saved_report, sending }
 import ./stages
 import ./talks
 
@@ -48,5 +50,70 @@ test "a run outlasts a report and a reload, and its times are kept in a new draf
     expect reported.id == id and reported.outline == sample_outline()
     expect reported.stage is :open and reported.my_part == :speaker(1)
     expect saved_report(bo, id)?.stretches == spans([(5, 8)])
+  })
+}
+
+type ListenerAct = reports | reports_and_withdraws
+type Detour = stays | reloads | goes_back | closes_the_tab
+
+// The last moment is after Finish, when the times are in the form and haven't been saved.
+test "whatever a listener does, and whenever, the speaker can save the talk as it was timed" {
+  set_time_limit(5m)
+  (act, moment, detour) = (each(ListenerAct.all), each(0..3), each(Detour.all))
+  play(() => {
+    (ann, bo) = (joined("ann"), joined("bo"))
+    id = ann.send(Server.talks.create(sample_outline()))
+    var tab = ann.open_tab("/talks/{id}")
+    tab.click("Edit")
+
+    // It's what she has on the screen that she times, and not what's saved.
+    tab.type("Title", "Bosons")
+    tab.click("Remove section 4")
+    tab.click("Remove section 1")
+    tab.click("Time it as I speak")
+    ann.send(Server.stages.open(id))
+
+    is_fixed = act is :reports
+    saving = if is_fixed { "Keep as a new draft" } else { "Save" }
+    for position, button in ["Next: Results", "Finish", saving] {
+      if position == moment {
+        report = bo.send(reporting(id, :outsider, [(5, 8)]))
+        wait(2s)
+        if not is_fixed { bo.send(Server.reports.withdraw(id, Seen.of(report))) }
+        wait(2s)
+        match detour {
+          :stays => {}
+          :reloads => tab.reload()
+          :goes_back => tab.back()
+          :closes_the_tab => {
+            tab.close()
+            tab = ann.open_tab("/talks/{id}")
+          }
+        }
+
+        if detour is :goes_back | :closes_the_tab {
+          tab.click(if is_fixed { "Back to your timed run" } else { "Edit" })
+        }
+      }
+
+      wait(1m + 2m * position)
+      tab.click(button)
+    }
+
+    expect tab.texts(css("h1")) == ["Bosons"]
+    expect tab.texts(css(".sections li")) == ["1 Braiding 0–1 min", "2 Results 1–4 min"]
+    expect ann.send(Server.talks.overview()).mine.size == if is_fixed { 2 } else { 1 }
+    expect (ann.send(Server.talks.get(id)).outline == sample_outline()) == is_fixed
+
+    // The run is over, so it isn't offered again.
+    _ = joined("cy").send(
+      sending(
+        id,
+        Report { background: :outsider, stretches: [] },
+        ann.send(Server.talks.get(id)).outline,
+      )
+    )
+    tab.visit("/talks/{id}")
+    expect tab.is_visible("Rehearse again") and not tab.is_visible("Back to your timed run")
   })
 }
