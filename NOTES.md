@@ -14,6 +14,7 @@ Talks
 - Only its speaker can change, open, close or delete a talk, even while they're disabled, and nobody can add one under someone else's account.
 - Only its speaker sees a draft.
 - A talk's outline doesn't change while it has reports.
+- A running stopwatch is never lost because of something that a listener did, and nor are its times before they're saved.
 - A talk that was closed with at least five reports never reopens, so nobody can compare the curves before and after one more person reports.
 - Deleting a talk deletes its reports.
 
@@ -36,6 +37,7 @@ Findings
 - Time is counted in whole minutes. A talk has 1 to 40 sections, of 1 to 60 minutes each, and lasts at most 180.
 - A speaker can keep up to 300 talks, with up to 20 open at once. An account can save up to 2,000 times in a day.
 - The stopwatch rounds each section's end to the nearest minute, and still gives every section 1 to 60. What that adds or cuts is made up in the next section.
+- If a report fixes the outline while it's being timed, or before the times are saved, the editor stays. The speaker can keep what it shows, with its date and any unsaved edits, as a new draft, which has to meet the usual limits. Until they keep or discard it, the talk's screen on that device links back to it.
 - A talk's date is only a label. Reports are taken from when the speaker opens the talk until they close it.
 - A talk can be closed with fewer than five reports, which shows no curves, and reopened to collect more.
 - The speaker sees the count of reports rise, since they need it to know when to close.

@@ -18,6 +18,9 @@ pub data Talk { key id: Text, outline: Outline, speaker: Text, stage: Stage, my_
 
 pub data Overview { mine: List<Talk>, to_report_on: List<Talk>, reported_on: List<Talk> }
 
+// An outline is fixed while it has reports.
+pub data OutlineToEdit { outline: Outline, is_fixed: Bool }
+
 fn shown(db: State, user: User, id: Str) -> Talk {
   saved = access.visible_talk(db, user, id)
   Talk {
@@ -87,12 +90,15 @@ spec fn may_edit(db: State, user: User, id: Str) -> Bool {
   db.talks.row(id)?.speaker_id == user.id and db.reports.count_in(:under(id)) == 0
 }
 
-export query outline_to_edit(user: User, db: State, id: Text) -> Outline {
+export query outline_to_edit(user: User, db: State, id: Text) -> OutlineToEdit {
   // A refusal would take the editor away, and the stopwatch with it. So no listener can cause one.
   claim succeeds == (db.talks.row(id)?.speaker_id == user.id)
-  claim if succeeds { db.talks.row(id)?.outline == result }
+  claim if succeeds {
+    db.talks.row(id)?.outline == result.outline and result.is_fixed == not may_edit(db, user, id)
+  }
 
-  access.talk_to_edit(db, user, id).outline
+  talk = access.own_talk(db, user, id)
+  OutlineToEdit { outline: talk.outline, is_fixed: db.report_count(id) > 0 }
 }
 
 fn check_ids(outline: Outline) {

@@ -1,7 +1,7 @@
 // Scenes in which a speaker times a talk that listeners can report on.
 import calls { Seen }
-import test_tabs { css }
-import server/scenarios { wait }
+import test_tabs { BrowserTab, css }
+import server/scenarios { TestClient, wait }
 import ../share/outline { sample_outline }
 import ../share/report { Report }
 import ../share/stretches { spans }
@@ -115,5 +115,92 @@ test "whatever a listener does, and whenever, the speaker can save the talk as i
     )
     tab.visit("/talks/{id}")
     expect tab.is_visible("Rehearse again") and not tab.is_visible("Back to your timed run")
+  })
+}
+
+// Ann starts the stopwatch on her draft, and opens the talk from another device.
+fn timed_while_open(ann: TestClient) -> (Text, BrowserTab) {
+  id = ann.send(Server.talks.create(sample_outline()))
+  tab = ann.open_tab("/talks/{id}/edit")
+  tab.click("Time it as I speak")
+  ann.send(Server.stages.open(id))
+  (id, tab)
+}
+
+fn speak(tab: BrowserTab, each_section: Duration) {
+  for button in ["Next: Braiding", "Next: Results", "Next: Outlook", "Finish"] {
+    wait(each_section)
+    tab.click(button)
+  }
+}
+
+fn lengths_of_newest(speaker: TestClient) -> List<Int> {
+  speaker.send(Server.talks.overview()).mine[0].outline.sections.map(it => Int(it.minutes))
+}
+
+test "a run that's discarded after a report adds no draft, and doesn't come back" {
+  is_finished = each(false, true)
+  play(() => {
+    ann = joined("ann")
+    (id, tab) = timed_while_open(ann)
+    _ = joined("bo").send(reporting(id, :outsider, [(5, 8)]))
+    wait(1m)
+    if is_finished {
+      speak(tab, 1m)
+      tab.click("Discard these times")
+      tab.visit("/talks/{id}/edit")
+    } else {
+      tab.click("Discard this run")
+    }
+
+    tab.reload()
+    expect tab.is_visible("Listeners have marked this outline, so it can't be changed now.")
+    expect tab.count(css("[role=timer]")) == 0 and tab.count(css("form")) == 0
+    expect ann.send(Server.talks.overview()).mine.map(talk => talk.outline) == [sample_outline()]
+  })
+}
+
+test "times whose Save is overtaken by a report are kept once, though that reply is lost" {
+  play(() => {
+    (ann, bo) = (joined("ann"), joined("bo"))
+    (id, tab) = timed_while_open(ann)
+    speak(tab, 3m)
+    tab.set_network(:late_request(1s))
+    tab.click("Save")
+    _ = bo.send(reporting(id, :outsider, [(5, 8)]))
+    wait(10s)
+
+    tab.set_network(:lost_reply(1))
+    tab.click("Keep as a new draft")
+    wait(45s)
+    expect ann.send(Server.talks.overview()).mine.size == 2
+    expect lengths_of_newest(ann) == [3, 3, 3, 3]
+    expect ann.send(Server.talks.get(id)).outline == sample_outline()
+  })
+}
+
+test "times that can't be kept as they are stay until the speaker has put that right" {
+  set_time_limit(2m)
+  play(() => {
+    ann = joined("ann")
+    spares = List.filled_by(299, _ => ann.send(Server.talks.create(sample_outline())))
+    (id, tab) = timed_while_open(ann)
+    _ = joined("bo").send(reporting(id, :outsider, [(5, 8)]))
+    speak(tab, 46m)
+    expect tab.is_visible("The outline is fixed now, but you can keep these times as a new draft.")
+    tab.click("Keep as a new draft")
+    expect tab.is_visible("A talk can last up to 180 minutes.")
+
+    tab.type("Minutes of section 4", "42")
+    tab.click("Keep as a new draft")
+    expect tab.has_text(css("form"), "Delete one to make room.")
+
+    tab.visit("/talks/{spares[0]}")
+    tab.click("Delete")
+    tab.click("Delete the talk")
+    tab.visit("/talks/{id}")
+    tab.click("Back to your timed run")
+    tab.click("Keep as a new draft")
+    expect lengths_of_newest(ann) == [46, 46, 46, 42]
   })
 }

@@ -3,10 +3,12 @@ import drafts
 import editing { Draft }
 import locale
 import router
+import widgets/toasts
 import ../../share/outline { Outline }
-import ../../src/talks
+import ../../src/talks { OutlineToEdit }
 import ./layout { Shell }
 import ./outline_fields { OutlineFields, add_section }
+import ./stopwatch { timing_of }
 
 view NewTalkScreen() at "/new" in Shell {
   var today = locale.local_date(Clock.now())
@@ -14,6 +16,8 @@ view NewTalkScreen() at "/new" in Shell {
     if @today is some(date) { new.date.set(date) }
     add_section(edit new, 0)
   })
+
+  live timing = timing_of(none)
 
   <title>"New talk"</title>
   <hgroup>
@@ -26,10 +30,11 @@ view NewTalkScreen() at "/new" in Shell {
     key={1}
     on.submit={
       id = await Server.talks.create(form)
+      @timing.forget_times()
       router.replace("/talks/{id}")
     }
   >
-    <OutlineFields outline={edit @draft}/>
+    <OutlineFields outline={edit @draft} timing={@timing}/>
     <drafts.Autosave name="outline"/>
     <footer>
       <button class="primary">"Save draft"</button>
@@ -37,6 +42,7 @@ view NewTalkScreen() at "/new" in Shell {
         type="button"
         on.click={
           form.reset()
+          @timing.forget_times()
           router.push("/")
         }
       >
@@ -47,32 +53,61 @@ view NewTalkScreen() at "/new" in Shell {
 }
 
 view EditTalkScreen(id: Text) at "/talks/{id}/edit" in Shell {
-  live outline = await Server.talks.outline_to_edit(id)
-  var draft = Draft.of(@outline)
+  live saved = await Server.talks.outline_to_edit(id)
+  live timing = timing_of(id)
 
   <title>"Edit your talk"</title>
-  <h1>"Edit your talk"</h1>
+  if @saved.is_fixed and not @timing.is_pending {
+    <h1>"Listeners have marked this outline, so it can't be changed now."</h1>
+    <a href="/">"Go to the talks"</a>
+  } else {
+    <h1>"Edit your talk"</h1>
+    <EditForm id={id} saved={@saved} timing={@timing}/>
+  }
+}
+
+// If the outline is fixed while the talk is being timed, this stays, and saves a copy instead.
+view EditForm(id: Str, saved: OutlineToEdit, timing: timing_of) {
+  var draft = Draft.of(saved.outline)
+
+  fn leave_for(talk_id: Str) {
+    timing.forget_times()
+    router.push("/talks/{talk_id}")
+  }
+
   <form
     class="outline-form"
     edits={edit @draft}
     key={id}
     on.submit={
-      await Server.talks.update(id, form)
-      router.push("/talks/{id}")
+      if saved.is_fixed {
+        leave_for(await Server.talks.create(form))
+        toasts.show("This is a new draft. The earlier talk keeps its reports.")
+      } else {
+        await Server.talks.update(id, form)
+        leave_for(id)
+      }
     }
   >
-    <OutlineFields outline={edit @draft}/>
+    <OutlineFields outline={edit @draft} timing={timing} is_fixed={saved.is_fixed}/>
     <drafts.Autosave name="outline"/>
+    if saved.is_fixed {
+      <p class="alert warning" role="status">
+        "Listeners have marked this outline, so it's fixed. You can keep this title and these sections, with the times that you took, as a new draft."
+      </p>
+    }
     <footer>
-      <button class="primary">"Save"</button>
+      <button class="primary">
+        if saved.is_fixed { "Keep as a new draft" } else { "Save" }
+      </button>
       <button
         type="button"
         on.click={
           form.reset()
-          router.push("/talks/{id}")
+          leave_for(id)
         }
       >
-        "Cancel"
+        if saved.is_fixed { "Discard these times" } else { "Cancel" }
       </button>
     </footer>
   </form>

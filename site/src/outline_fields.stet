@@ -1,13 +1,11 @@
 // The fields of a talk's outline, for a new talk or a saved one.
 import editing { Draft }
 import icons { Icon }
-import router
-import storage
 import extra/sortable { Sortable }
 import widgets/toasts
 import ../../share/outline { Outline, Section, SectionMinutes, max_sections }
 import ./layout { Field }
-import ./stopwatch { Run, Stopwatch }
+import ./stopwatch { Run, Stopwatch, timing_of }
 import ./talk_parts { SectionNumber }
 
 const usual_minutes = 5
@@ -20,7 +18,7 @@ pub fn add_section(edit outline: Draft<Outline>, id: Int) {
 
 fn id_of(section: Draft<Section>) -> Int { section.id.value() else panic("every row has an id") }
 
-pub view OutlineFields(edit outline: Draft<Outline>) {
+pub view OutlineFields(edit outline: Draft<Outline>, timing: timing_of, is_fixed: Bool = false) {
   live ids = @outline.sections.map(section => id_of(section))
   live total = @outline.sections.sum(section => Int(section.minutes.value() else 0))
   live is_full = @ids.size >= max_sections
@@ -74,38 +72,38 @@ pub view OutlineFields(edit outline: Draft<Outline>) {
         <Icon name={icons.plus}/>
         "Add a section"
       </button>
-      <TimingButton outline={edit @outline}/>
+      <TimingButton outline={edit @outline} timing={timing} is_fixed={is_fixed}/>
       <output class="end muted">"{@total} min in all"</output>
     </div>
   </fieldset>
 }
 
-view TimingButton(edit outline: Draft<Outline>) {
-  // This is kept on the device, since losing it would mean giving the talk again.
-  live timing = storage.slot<Run?>("stopwatch at {router.segments().join("/")}", none)
-
+view TimingButton(edit outline: Draft<Outline>, timing: timing_of, is_fixed: Bool) {
   fn use_times(lengths: [SectionMinutes]) {
-    @timing.set(none)
-
     // An edit from another device may have removed a section meanwhile.
     for position in 0..min(lengths.size, @outline.sections.size) {
       @outline.sections[position].minutes.set(lengths[position])
     }
 
-    toasts.show("The times are filled in. Save to keep them.")
+    timing.finish()
+    toasts.show(if is_fixed {
+      "The outline is fixed now, but you can keep these times as a new draft."
+    } else {
+      "The times are filled in. Save to keep them."
+    })
   }
 
-  <button type="button" class="ghost" on.click={@timing.set(Run { started: Clock.now() })}>
+  <button type="button" class="ghost" on.click={timing.set_run(Run { started: Clock.now() })}>
     <Icon name={icons.timer}/>
     "Time it as I speak"
   </button>
-  if @timing.value is some(run) {
+  if timing.run is some(run) {
     <Stopwatch
       titles={@outline.sections.map(section => Text(section.title.text()))}
       run={run}
-      on.step={@timing.set(value)}
+      on.step={timing.set_run(value)}
       on.finish={use_times(value)}
-      on.cancel={@timing.set(none)}
+      on.cancel={timing.set_run(none)}
     />
   }
 }

@@ -12,6 +12,7 @@ import ../../src/stages { Standing }
 import ../../src/talks { Talk }
 import ./findings_view { FindingsView }
 import ./next_step { NextStep }
+import ./stopwatch { timing_of }
 import ./talk_parts { SectionList, TalkHeader }
 
 pub view SpeakerView(talk: Talk, report_count: Int) {
@@ -21,11 +22,19 @@ pub view SpeakerView(talk: Talk, report_count: Int) {
     has_enough_reports: report_count >= min_reports,
   }
 
+  live timing = timing_of(talk.id)
+
   <TalkHeader talk={talk}>
     <div class="row">
       if report_count == 0 {
         <a class="button ghost" href="/talks/{talk.id}/edit"><Icon name={icons.pencil}/>"Edit"</a>
       } else {
+        if @timing.is_pending {
+          <a class="button" href="/talks/{talk.id}/edit">
+            <Icon name={icons.timer}/>
+            "Back to your timed run"
+          </a>
+        }
         <RehearseAgainButton outline={talk.outline}/>
       }
       <DeleteButton standing={@standing}/>
