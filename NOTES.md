@@ -37,6 +37,7 @@ Findings
 - Time is counted in whole minutes. A talk has 1 to 40 sections, of 1 to 60 minutes each, and lasts at most 180.
 - A speaker can keep up to 300 talks, with up to 20 open at once. An account can save up to 2,000 times in a day.
 - The stopwatch rounds each section's end to the nearest minute, and still gives every section 1 to 60. What that adds or cuts is made up in the next section.
+- The stopwatch can't be started while the talk is open. One that's already running goes on.
 - If a report fixes the outline while it's being timed, or before the times are saved, the editor stays. The speaker can keep what it shows, with its date and any unsaved edits, as a new draft, which has to meet the usual limits. Until they keep or discard it, the talk's screen on that device links back to it.
 - A talk's date is only a label. Reports are taken from when the speaker opens the talk until they close it.
 - A talk can be closed with fewer than five reports, which shows no curves, and reopened to collect more.

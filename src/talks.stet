@@ -19,7 +19,7 @@ pub data Talk { key id: Text, outline: Outline, speaker: Text, stage: Stage, my_
 pub data Overview { mine: List<Talk>, to_report_on: List<Talk>, reported_on: List<Talk> }
 
 // An outline is fixed while it has reports.
-pub data OutlineToEdit { outline: Outline, is_fixed: Bool }
+pub data OutlineToEdit { outline: Outline, is_fixed: Bool, is_open: Bool }
 
 fn shown(db: State, user: User, id: Str) -> Talk {
   saved = access.visible_talk(db, user, id)
@@ -94,11 +94,14 @@ export query outline_to_edit(user: User, db: State, id: Text) -> OutlineToEdit {
   // A refusal would take the editor away, and the stopwatch with it. So no listener can cause one.
   claim succeeds == (db.talks.row(id)?.speaker_id == user.id)
   claim if succeeds {
-    db.talks.row(id)?.outline == result.outline and result.is_fixed == not may_edit(db, user, id)
+    db.talks.row(id) is some(saved)
+      and result.outline == saved.outline
+      and result.is_fixed == not may_edit(db, user, id)
+      and result.is_open == (saved.stage is :open)
   }
 
   talk = access.own_talk(db, user, id)
-  OutlineToEdit { outline: talk.outline, is_fixed: db.report_count(id) > 0 }
+  OutlineToEdit { outline: talk.outline, is_fixed: db.report_count(id) > 0, is_open: talk.stage is :open }
 }
 
 fn check_ids(outline: Outline) {

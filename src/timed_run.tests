@@ -1,17 +1,47 @@
 // Scenes in which a speaker times a talk that listeners can report on.
 import calls { Seen }
 import test_tabs { BrowserTab, css }
-import server/scenarios { TestClient, wait }
+import server/scenarios { TestClient, becomes_true, wait }
 import ../share/outline { sample_outline }
 import ../share/report { Report }
 import ../share/stretches { spans }
 import ./account { joined }
 import ./main { play }
 import ./reports { reporting, saved_report, sending }
-import ./stages
+import ./stages { opened_talk }
 import ./talks
 
 with scenarios, test_tabs
+
+test "the stopwatch can't be started on an open talk, and can once that's closed" {
+  play(() => {
+    ann = joined("ann")
+    tab = ann.open_tab("/talks/{opened_talk(ann)}")
+    tab.click("Edit")
+    expect tab.is_disabled("Time it as I speak")
+    expect tab.has_text(css("form"), "can't be started while the talk is open")
+    expect tab.has_text(css("form"), "Close the talk first")
+    tab.type("Minutes of section 1", "5")
+    tab.click("Save")
+    expect lengths_of_newest(ann) == [5, 6, 8, 2]
+
+    tab.click("Close without curves")
+    tab.click("Edit")
+    expect not tab.has_text(css("form"), "Close the talk first")
+    tab.click("Time it as I speak")
+    expect tab.is_visible("Section 1 of 4")
+  })
+}
+
+test "nor can it in an editor that was on the screen when the talk was opened" {
+  play(() => {
+    ann = joined("ann")
+    id = ann.send(Server.talks.create(sample_outline()))
+    tab = ann.open_tab("/talks/{id}/edit")
+    ann.send(Server.stages.open(id))
+    expect becomes_true(1s, () => tab.is_disabled("Time it as I speak"))
+  })
+}
 
 test "a run outlasts a report and a reload, and its times are kept in a new draft" {
   play(() => {

@@ -89,7 +89,7 @@ view EditForm(id: Str, saved: OutlineToEdit, timing: timing_of) {
       }
     }
   >
-    <OutlineFields outline={edit @draft} timing={timing} is_fixed={saved.is_fixed}/>
+    <OutlineFields outline={edit @draft} timing={timing} is_fixed={saved.is_fixed} is_open={saved.is_open}/>
     <drafts.Autosave name="outline"/>
     if saved.is_fixed {
       <p class="alert warning" role="status">

@@ -18,7 +18,7 @@ pub fn add_section(edit outline: Draft<Outline>, id: Int) {
 
 fn id_of(section: Draft<Section>) -> Int { section.id.value() else panic("every row has an id") }
 
-pub view OutlineFields(edit outline: Draft<Outline>, timing: timing_of, is_fixed: Bool = false) {
+pub view OutlineFields(edit outline: Draft<Outline>, timing: timing_of, is_fixed: Bool = false, is_open: Bool = false) {
   live ids = @outline.sections.map(section => id_of(section))
   live total = @outline.sections.sum(section => Int(section.minutes.value() else 0))
   live is_full = @ids.size >= max_sections
@@ -72,13 +72,18 @@ pub view OutlineFields(edit outline: Draft<Outline>, timing: timing_of, is_fixed
         <Icon name={icons.plus}/>
         "Add a section"
       </button>
-      <TimingButton outline={edit @outline} timing={timing} is_fixed={is_fixed}/>
+      <TimingButton outline={edit @outline} timing={timing} is_fixed={is_fixed} is_open={is_open}/>
       <output class="end muted">"{@total} min in all"</output>
     </div>
+    if is_open and not is_fixed {
+      <p class="muted">
+        "The stopwatch can't be started while the talk is open, since a listener's report would fix the times as you spoke. Close the talk first, and you can start it."
+      </p>
+    }
   </fieldset>
 }
 
-view TimingButton(edit outline: Draft<Outline>, timing: timing_of, is_fixed: Bool) {
+view TimingButton(edit outline: Draft<Outline>, timing: timing_of, is_fixed: Bool, is_open: Bool) {
   fn use_times(lengths: [SectionMinutes]) {
     // An edit from another device may have removed a section meanwhile.
     for position in 0..min(lengths.size, @outline.sections.size) {
@@ -93,7 +98,7 @@ view TimingButton(edit outline: Draft<Outline>, timing: timing_of, is_fixed: Boo
     })
   }
 
-  <button type="button" class="ghost" on.click={timing.set_run(Run { started: Clock.now() })}>
+  <button type="button" class="ghost" disabled={is_open} on.click={timing.set_run(Run { started: Clock.now() })}>
     <Icon name={icons.timer}/>
     "Time it as I speak"
   </button>
