@@ -101,7 +101,11 @@ export query outline_to_edit(user: User, db: State, id: Text) -> OutlineToEdit {
   }
 
   talk = access.own_talk(db, user, id)
-  OutlineToEdit { outline: talk.outline, is_fixed: db.report_count(id) > 0, is_open: talk.stage is :open }
+  OutlineToEdit {
+    outline: talk.outline,
+    is_fixed: db.report_count(id) > 0,
+    is_open: talk.stage is :open,
+  }
 }
 
 fn check_ids(outline: Outline) {

@@ -81,6 +81,7 @@ view EditForm(id: Str, saved: OutlineToEdit, timing: timing_of) {
     key={id}
     on.submit={
       if saved.is_fixed {
+        // allow(unchecked-edit): this adds a talk, so there's nothing to overwrite.
         leave_for(await Server.talks.create(form))
         toasts.show("This is a new draft. The earlier talk keeps its reports.")
       } else {
@@ -89,7 +90,12 @@ view EditForm(id: Str, saved: OutlineToEdit, timing: timing_of) {
       }
     }
   >
-    <OutlineFields outline={edit @draft} timing={timing} is_fixed={saved.is_fixed} is_open={saved.is_open}/>
+    <OutlineFields
+      outline={edit @draft}
+      timing={timing}
+      is_fixed={saved.is_fixed}
+      is_open={saved.is_open}
+    />
     <drafts.Autosave name="outline"/>
     if saved.is_fixed {
       <p class="alert warning" role="status">

@@ -18,7 +18,12 @@ pub fn add_section(edit outline: Draft<Outline>, id: Int) {
 
 fn id_of(section: Draft<Section>) -> Int { section.id.value() else panic("every row has an id") }
 
-pub view OutlineFields(edit outline: Draft<Outline>, timing: timing_of, is_fixed: Bool = false, is_open: Bool = false) {
+pub view OutlineFields(
+  edit outline: Draft<Outline>,
+  timing: timing_of,
+  is_fixed: Bool = false,
+  is_open: Bool = false,
+) {
   live ids = @outline.sections.map(section => id_of(section))
   live total = @outline.sections.sum(section => Int(section.minutes.value() else 0))
   live is_full = @ids.size >= max_sections
@@ -91,14 +96,21 @@ view TimingButton(edit outline: Draft<Outline>, timing: timing_of, is_fixed: Boo
     }
 
     timing.finish()
-    toasts.show(if is_fixed {
-      "The outline is fixed now, but you can keep these times as a new draft."
-    } else {
-      "The times are filled in. Save to keep them."
-    })
+    toasts.show(
+      if is_fixed {
+        "The outline is fixed now, but you can keep these times as a new draft."
+      } else {
+        "The times are filled in. Save to keep them."
+      }
+    )
   }
 
-  <button type="button" class="ghost" disabled={is_open} on.click={timing.set_run(Run { started: Clock.now() })}>
+  <button
+    type="button"
+    class="ghost"
+    disabled={is_open}
+    on.click={timing.set_run(Run { started: Clock.now() })}
+  >
     <Icon name={icons.timer}/>
     "Time it as I speak"
   </button>
