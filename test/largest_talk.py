@@ -28,7 +28,7 @@ def wait_for(find):
 
 
 def start(folder):
-    settings = {"DATA": f"{folder}/data", "SMTP": "log"}
+    settings = {"DATA": f"{folder}/data", "SMTP": "log", "OPEN_JOINING": "true"}
     with open(f"{folder}/log", "ab") as log:
         return subprocess.Popen(os.environ["PROGRAM"], env=os.environ | settings, stdout=log, stderr=log)
 

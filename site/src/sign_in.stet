@@ -1,10 +1,10 @@
 // Signing in and joining. Either one loads the page afresh, at the same address.
 import calls
-import ../../share/joining { anyone_may_join }
 import ../../src/account
 import ./layout { Field }
 
 pub view SignInForm() {
+  live anyone_may_join = Server.account.anyone_may_join()
   var is_joining = false
 
   <div class="card stack sign-in">
@@ -28,10 +28,12 @@ pub view SignInForm() {
         <a href="/forgot-password" rel="external">"Forgot your password?"</a>
       </form>
     }
-    if anyone_may_join {
+    if @is_joining or @anyone_may_join == true {
       <button on.click={@is_joining = not @is_joining}>
         if @is_joining { "Back" } else { "Create an account" }
       </button>
+    } else if @anyone_may_join == false {
+      <p class="muted">"New here? Ask the institute's staff for an invitation."</p>
     }
   </div>
 }
