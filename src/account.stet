@@ -39,6 +39,10 @@ export mutation join(
 ) by anyone {
   safe to repeat
 
+  // Unless joining is open, nobody gets an account this way, or even a code.
+  claim before backend.sign_up_with_code(_, _, _, _, _, _) { last anyone_may_join() returned true }
+  claim if succeeds { anyone_may_join() returned true }
+
   if not anyone_may_join() { fail calls.forbidden("You need an invitation to join.") }
   account_mail.check_can_send()
   backend.sign_up_with_code(edit session, email, password, code, database, (draft, user) => {

@@ -10,6 +10,8 @@ import server/compression
 import server/config
 import server/earlier_pages
 import server/http
+import server/members
+import server/password_reset
 import server/private_rows
 import server/saved_state
 import ./access
@@ -28,6 +30,13 @@ claim never uses private_rows.read_as except [
 
 // Nor is any part of one copied into an index, whose keys every query can read.
 claim never uses private_rows.Private.read_for_index
+
+// An account is only added by joining, by an invitation, or for the admin in the settings.
+claim never uses backend.sign_up_with_code except [account.join]
+claim never uses password_reset.invite except [people.Invitation.save]
+claim never uses members.add_account except [account.join, people.Invitation.save, people.add_first_admin]
+claim never uses members.sign_up_and_log_in except [account.join]
+claim never uses members.sign_up
 
 fn main() {
   system.private_file_modes()  // so that this machine's other users can't read what it saves
