@@ -1,9 +1,11 @@
 // Scenes about who gets an account.
+import tasks
 import test_tabs { css, open_tab }
-import server/scenarios { anonymous, checkpoint, consistently, start }
+import server/scenarios { anonymous, checkpoint, consistently, start, wait }
 import ./account { joined, mailed_code, post_join, sign_in_by_form, signed_in }
 import ./main { play, play_with, with_admin }
-import ./people
+import ./people { id_of }
+import ./reset
 import ./stages { opened_talk }
 
 with scenarios
@@ -70,5 +72,66 @@ test "a value that isn't understood stops the server, which names the setting" {
   scenarios.run(main.main, autostart: false, () => {
     ended = scenarios.run_command("OPEN_JOINING=maybe")
     expect ended.exit_code == 2 and ended.stderr.contains("OPEN_JOINING")
+  })
+}
+
+// Returns the code in the mailed link.
+fn invite(name: Str) -> Text {
+  since = checkpoint()
+  signed_in("admin").send(Server.people.invite(name, "{name}@example.com", :member))
+  mailed_code(name, since)
+}
+
+fn sets_password(code: Str) -> Bool {
+  _ = anonymous().send(Server.reset.set_password(code, "a-password")) catch e {
+    expect e.kind is :invalid
+    return false
+  }
+
+  true
+}
+
+test "a withdrawn invitation admits nobody, and a second one works by its own link alone"
+    with test_tabs {
+  play_with(with_admin, () => {
+    first = invite("eve")
+    office = signed_in("admin").open_tab("/people")
+    office.click("Delete eve@example.com")
+    expect not sets_password(first) and not can_sign_in("eve")
+    expect not office.has_text(css(".list"), "eve") and addresses() == ["admin@example.com"]
+
+    second = invite("eve")
+    expect not sets_password(first) and not can_sign_in("eve")
+    expect sets_password(second) and can_sign_in("eve")
+  })
+}
+
+test "an invitation that's withdrawn or has expired can't be revived as a forgotten password" {
+  is_withdrawn = each(true, false)
+  play_with(with_admin, () => {
+    (code, admin) = (invite("eve"), signed_in("admin"))
+    if is_withdrawn { admin.send(Server.people.withdraw(id_of(admin, "eve"))) }
+    wait(if is_withdrawn { 1h } else { 24h * 7 + 1h })
+    since = checkpoint()
+    anonymous().send(Server.reset.send_link("eve@example.com"))
+    expect consistently(20s, () => since.outgoing_calls("MAIL").is_empty())
+    expect not sets_password(code) and not can_sign_in("eve")
+  })
+}
+
+test "when an invitation is used as it's withdrawn, just one of the two succeeds" {
+  play_with(with_admin, () => {
+    (code, admin) = (invite("eve"), signed_in("admin"))
+    withdrawing = Server.people.withdraw(id_of(admin, "eve"))
+    replies = simulate(only: [], () => {
+      tasks.map_index(2, i => if i == 0 {
+        admin.post_call(withdrawing)
+      } else {
+        anonymous().post_call(Server.reset.set_password(code, "a-password"))
+      })
+    })
+
+    is_in = replies[1].status() == 200
+    expect (replies[0].status() == 200) == not is_in and can_sign_in("eve") == is_in
   })
 }
