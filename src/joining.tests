@@ -1,7 +1,9 @@
 // Scenes about who gets an account.
 import tasks
 import test_tabs { css, open_tab }
-import server/scenarios { anonymous, checkpoint, consistently, start, wait }
+import server/scenarios {
+  anonymous, checkpoint, consistently, last_as_reply, server_log, start, wait,
+}
 import ./account { joined, mailed_code, post_join, sign_in_by_form, signed_in }
 import ./main { play, play_with, with_admin }
 import ./people { id_of }
@@ -49,6 +51,10 @@ test "without the setting, people get in only by invitation, under the name that
     _ = opened_talk(signed_in("cy"))
     expect admin.open_tab("/").texts(css("#to-report-on li p")) == ["Cy Rao · Mar 1, 2027 · 20 min"]
     expect since.outgoing_calls("MAIL").size == 1
+
+    mail = last_as_reply(since.outgoing_calls("MAIL"))
+    expect mail.header("subject") == "You're invited to “Where the Audience Got Lost”"
+    expect mail.body.contains("Where the Audience Got Lost")
   })
 }
 
@@ -72,6 +78,36 @@ test "a value that isn't understood stops the server, which names the setting" {
   scenarios.run(main.main, autostart: false, () => {
     ended = scenarios.run_command("OPEN_JOINING=maybe")
     expect ended.exit_code == 2 and ended.stderr.contains("OPEN_JOINING")
+  })
+}
+
+const warning = "nobody can be invited"
+
+test "with no admin and no open joining, the server serves, and says how to let people in"
+    with test_tabs {
+  play_with([], () => {
+    expect open_tab("/").is_visible("New here? Ask the institute's staff for an invitation.")
+    [line] = server_log().filter(it => it.contains(warning)) else panic("it should say so once")
+    expect line.contains(each("ADMIN_EMAIL", "ADMIN_PASSWORD", "OPEN_JOINING"))
+  })
+}
+
+fn warns_at_start(settings: [Text]) -> Bool {
+  since = checkpoint()
+  start(settings)
+  since.was_logged(warning)
+}
+
+test "that warning goes by who has an account, and not by the admin's settings" {
+  play_with([], () => {
+    expect not warns_at_start(["OPEN_JOINING=true"])
+    _ = joined("bo")
+    expect warns_at_start(["OPEN_JOINING="])
+
+    // The role is never given to an account that's already there.
+    expect warns_at_start(["ADMIN_EMAIL=bo@example.com", "ADMIN_PASSWORD=a-password"])
+    expect not warns_at_start(with_admin)
+    expect not warns_at_start(["ADMIN_EMAIL=", "ADMIN_PASSWORD="])
   })
 }
 

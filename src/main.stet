@@ -34,7 +34,13 @@ claim never uses private_rows.Private.read_for_index
 // An account is only added by joining, by an invitation, or for the admin in the settings.
 claim never uses backend.sign_up_with_code except [account.join]
 claim never uses password_reset.invite except [people.Invitation.save]
-claim never uses members.add_account except [account.join, people.Invitation.save, people.add_first_admin]
+
+claim never uses members.add_account except [
+  account.join,
+  people.Invitation.save,
+  people.add_first_admin,
+]
+
 claim never uses members.sign_up_and_log_in except [account.join]
 claim never uses members.sign_up
 
@@ -49,6 +55,7 @@ fn main() {
     // After a deploy, a returning visitor then downloads only what has changed in the scripts.
     earlier_pages.remember(edit page, database.upload_folder().path)
     people.add_first_admin()
+    if joining is :by_invitation { people.warn_if_nobody_can_invite() }
 
     // Up to four cores serve requests. They share what's provided above, and each has its own
     // copy of anything that's created inside this call (stet doc SERVICE.cores).

@@ -4,6 +4,7 @@
 //
 // Nothing here sets a password or an address, since whoever can do that can sign in as anyone, and
 // read what's private to them. People choose their own passwords, by a link that's mailed to them.
+import logging
 import server/backend { After, Staff, Tx }
 import server/members
 import server/password_reset
@@ -23,6 +24,14 @@ pub fn add_first_admin() {
     database,
     Role.admin.rank(),
     (draft, admin) => { draft.state.names.insert(admin.id, "Admin") },
+  )
+}
+
+// Staff get their role from an admin, and an admin is always left, so no admin means no staff.
+pub fn warn_if_nobody_can_invite() {
+  if database.members().list().items.any(member => member.role >= Role.admin.rank()) { return }
+  logging.warn(
+    "nobody can be invited, since there's no admin. To add one, set ADMIN_EMAIL to an address that has no account, and ADMIN_PASSWORD. Or to try the app out, set OPEN_JOINING=true, which lets anyone join."
   )
 }
 
