@@ -39,9 +39,8 @@ export mutation join(
 ) by anyone {
   safe to repeat
 
-  // Unless joining is open, nobody gets an account this way, or even a code.
-  claim before backend.sign_up_with_code(_, _, _, _, _, _) { last anyone_may_join() returned true }
-  claim if succeeds { anyone_may_join() returned true }
+  // Unless joining is open, every call is refused, whether it asks for a code or brings one.
+  claim if succeeds { any Given<Joining>.get() returned joining { joining is :open } }
 
   if not anyone_may_join() { fail calls.forbidden("You need an invitation to join.") }
   account_mail.check_can_send()
