@@ -2,6 +2,7 @@
 // test the user themselves.
 import calls
 import server/backend { User }
+import server/members { Members }
 import server/private_rows
 import ../share/findings { Findings }
 import ../share/quotas { max_waiting_talks }
@@ -49,16 +50,20 @@ pub fn own_talk_ids(db: State, user: User) -> List<Text> {
   db.talks.all_with_key(it => it.speaker, user.id).keys()
 }
 
-// The open talks that are waiting for this user's report. If there are too many, it's those that
-// were added last, since a speaker can give a talk any date.
-pub fn waiting_talk_ids(db: State, user: User) -> List<Text> {
+// The open talks that are waiting for this user's report, apart from those of disabled speakers. If
+// there are too many, it's those that were added last, since a speaker can give a talk any date.
+pub fn waiting_talk_ids(db: State, accounts: Members, user: User) -> List<Text> {
   claim result.size <= max_waiting_talks
+  claim every id in result {
+    db.talks.row(id) is some(talk) and accounts.get(talk.speaker_id)?.disabled != true
+  }
 
   var ids = List<Text>()
   for row in db.talks.all_by(it => it.open_by_id).reversed() {
     if ids.size == max_waiting_talks { break }
-    id = row.key()
-    if not is_speaker(user, row.value()) and not db.reports.has((id, user.id)) { ids.push(id) }
+    (id, talk) = (row.key(), row.value())
+    if is_speaker(user, talk) or db.reports.has((id, user.id)) { continue }
+    if accounts.get(talk.speaker_id)?.disabled != true { ids.push(id) }
   }
 
   ids

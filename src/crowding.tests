@@ -4,8 +4,9 @@ import tasks
 import test_tabs { css }
 import server/scenarios { TestClient, wait }
 import ../share/outline { Title, sample_outline }
-import ./account { joined }
+import ./account { joined, signed_in }
 import ./main { play }
+import ./people { id_of }
 import ./stages { Standing, closing, opened_talk }
 import ./talks
 
@@ -43,6 +44,19 @@ test "nor can several make that screen too large to load" with test_tabs {
     expect tab.has_text(css("#to-report-on"), "ask its speaker for the link")
     tab.visit("/talks/{early}")
     expect tab.is_visible("Where did you lose the thread?")
+  })
+}
+
+test "a disabled speaker's talks use none of the list's places" {
+  play(() => {
+    (bo, admin) = (joined("bo"), signed_in("admin"))
+    _ = opened_talk(joined("ann"))
+    try_to_open(joined("cy"), 19)
+    for number in 0..5 { try_to_open(joined("eve{number}"), 20) }
+    expect waiting_for(bo) == List.filled(100, Text("Junk"))
+
+    admin.send(Server.people.set_disabled(id_of(admin, "eve4"), true))
+    expect waiting_for(bo) == List.filled(99, Text("Junk")) + ["Anyons"]
   })
 }
 

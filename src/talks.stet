@@ -1,12 +1,13 @@
 // Reading talks, and writing their outlines.
 import calls { Edit }
-import server/backend { Tx, User }
+import server/backend { Request, Tx, User }
+import server/members { Members }
 import ../share/outline { Outline }
 import ../share/quotas { max_talks_each }
 import ../share/report { Report }
 import ./access
 import ./account
-import ./state { State }
+import ./state { database, State }
 
 pub type Stage = state.Stage
 
@@ -69,7 +70,13 @@ export query get(user: User, db: State, id: Text) -> Talk {
   shown(db, user, id)
 }
 
-export query overview(user: User, db: State) -> Overview {
+// A query that takes `db` can't see who is disabled.
+export query overview(user: User, request: Request) -> Overview {
+  accounts = database.members()
+  database.read(request, db => overview_of(db, accounts, user))
+}
+
+fn overview_of(db: State, accounts: Members, user: User) -> Overview {
   // This is the only list that other people can add to.
   claim if succeeds { result.to_report_on.size <= 100 }
 
@@ -81,7 +88,7 @@ export query overview(user: User, db: State) -> Overview {
 
   Overview {
     mine: newest_first(db, user, access.own_talk_ids(db, user)),
-    to_report_on: newest_first(db, user, access.waiting_talk_ids(db, user)),
+    to_report_on: newest_first(db, user, access.waiting_talk_ids(db, accounts, user)),
     reported_on: newest_first(db, user, access.reported_talk_ids(db, user)),
   }
 }

@@ -1,12 +1,13 @@
 import calls { Seen }
 import test_tabs { css }
 import time
-import server/scenarios { TestClient, anonymous, kill, start }
+import server/scenarios { TestClient, anonymous, becomes_true, kill, start }
 import ../share/outline { outline_with_twins, sample_outline }
 import ./account { joined, signed_in }
 import ./main { play }
+import ./people { id_of }
 import ./reports { reporting }
-import ./stages { closing, opened_talk }
+import ./stages { Standing, closing, opened_talk }
 
 with scenarios
 
@@ -108,5 +109,31 @@ test "a speaker's talks are listed by date, and each shows when its sections run
       "3 Results 10–18 min",
       "4 Outlook 18–20 min",
     ]
+  })
+}
+
+test "while a speaker is disabled, their talk waits for nobody, and otherwise works as before"
+    with test_tabs {
+  play(() => {
+    (bo, cy, admin) = (joined("bo"), joined("cy"), signed_in("admin"))
+    id = opened_talk(joined("ann"))
+    _ = bo.send(reporting(id, :outsider, [(5, 8)]))
+    tab = cy.open_tab("/")
+    expect tab.texts(css("#to-report-on h3")) == ["Anyons"]
+
+    admin.send(Server.people.set_disabled(id_of(admin, "ann"), true))
+    expect becomes_true(500ms, () => tab.is_visible("No talk is waiting for your report."))
+    kill()
+    start([])
+    expect listed_for(cy) == ("", "", "") and listed_for(bo) == ("", "", "Anyons")
+    expect cy.open_tab("/talks/{id}").is_visible("Where did you lose the thread?")
+    cy.send(Server.reports.withdraw(id, Seen.of(cy.send(reporting(id, :outsider, [])))))
+
+    seen = Seen.of(Standing { id, stage: :open, has_enough_reports: false })
+    expect admin.send(Server.stages.close(seen)) fails e and e.kind is :forbidden
+    expect admin.send(Server.stages.delete(seen)) fails e and e.kind is :forbidden
+
+    admin.send(Server.people.set_disabled(id_of(admin, "ann"), false))
+    expect listed_for(cy) == ("", "Anyons", "") and listed_for(bo) == ("", "", "Anyons")
   })
 }
