@@ -1,6 +1,6 @@
 // Reading talks, and writing their outlines.
 import calls { Edit }
-import server/backend { Request, Tx, User }
+import server/backend { Tx, User }
 import server/members { Members }
 import ../share/outline { Outline }
 import ../share/quotas { max_talks_each }
@@ -71,9 +71,8 @@ export query get(user: User, db: State, id: Text) -> Talk {
 }
 
 // A query that takes `db` can't see who is disabled.
-export query overview(user: User, request: Request) -> Overview {
-  accounts = database.members()
-  database.read(request, db => overview_of(db, accounts, user))
+export query overview(user: User) -> Overview {
+  overview_of(database.state(), database.members(), user)
 }
 
 fn overview_of(db: State, accounts: Members, user: User) -> Overview {
