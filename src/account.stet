@@ -40,7 +40,9 @@ export mutation join(
   safe to repeat
 
   // Unless joining is open, every call is refused, whether it asks for a code or brings one.
-  claim if succeeds { any Given<Joining>.get() returned joining { joining is :open } }
+  claim if succeeds {
+    any Given<Joining>.get() returned joining { joining is :open }
+  }
 
   if not anyone_may_join() { fail calls.forbidden("You need an invitation to join.") }
   account_mail.check_can_send()

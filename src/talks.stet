@@ -49,6 +49,9 @@ spec fn are_visible(db: State, user: User, listed: [Talk]) -> Bool {
 // Of two talks on one day, the one that was added later comes first.
 fn newest_first(db: State, user: User, ids: [Text]) -> List<Talk> {
   claim if succeeds { result.size == ids.size and are_visible(db, user, result) }
+  claim if succeeds {
+    every talk in result { ids.has(talk.id) }
+  }
 
   ids.map(id => shown(db, user, id)).sorted_by(talk => (talk.outline.date, talk.id[..])).reversed()
 }
@@ -78,6 +81,11 @@ export query overview(user: User) -> Overview {
 fn overview_of(db: State, accounts: Members, user: User) -> Overview {
   // This is the only list that other people can add to.
   claim if succeeds { result.to_report_on.size <= 100 }
+  claim if succeeds {
+    every talk in result.to_report_on {
+      db.talks.row(talk.id) is some(saved) and accounts.get(saved.speaker_id)?.disabled != true
+    }
+  }
 
   claim if succeeds {
     are_visible(db, user, result.mine)
