@@ -1,7 +1,7 @@
 #!/usr/bin/env python3
 # Takes the largest talk through the built server: 40 sections and 180 minutes, with reports that
 # each have as many stretches as there's room for. It then kills the server, and reads the findings
-# from a new one.
+# from a new one, which has no open joining.
 import json
 import os
 import re
@@ -27,8 +27,8 @@ def wait_for(find):
     raise TimeoutError
 
 
-def start(folder):
-    settings = {"DATA": f"{folder}/data", "SMTP": "log", "OPEN_JOINING": "true"}
+def start(folder, **more):
+    settings = {"DATA": f"{folder}/data", "SMTP": "log"} | more
     with open(f"{folder}/log", "ab") as log:
         return subprocess.Popen(os.environ["PROGRAM"], env=os.environ | settings, stdout=log, stderr=log)
 
@@ -70,7 +70,7 @@ def give_talk(speaker, folder):
 
 
 with tempfile.TemporaryDirectory() as folder:
-    server = start(folder)
+    server = start(folder, OPEN_JOINING="true")
     try:
         wait_until_up()
         speaker = Person("speaker", folder)
