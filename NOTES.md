@@ -33,6 +33,11 @@ Findings
 - The whole of a stretch is charged to the section where it began.
 - Sections are ranked by the total minutes missed by those who got lost there.
 
+Series
+- A series holds only one speaker's talks, and only they learn of it. So a listener isn't sent the ids by which sections are followed from one rehearsal to the next.
+- A rehearsal is *finished* once it's closed with at least five reports. A comparison, or a hint in the editor, tells the speaker nothing that they couldn't work out from the findings of their own finished rehearsals, and tells anyone else nothing.
+- Every section of either rehearsal is in exactly one row of their comparison.
+
 ## Other rules that a user would notice
 - Time is counted in whole minutes. A talk has 1 to 40 sections, of 1 to 60 minutes each, and lasts at most 180.
 - A speaker can keep up to 300 talks, with up to 20 open at once. An account can save up to 2,000 times in a day.
@@ -47,9 +52,19 @@ Findings
 - A report with no stretches says "I followed all of it", and counts toward the five.
 - A listener can give each stretch a reason, from a fixed list, since free text would give its author away. A joined stretch keeps the earliest reason that was given in it.
 - A section brings someone back if the first minute that they followed again is in it, even if they got lost in that same section. A stretch that runs to the end credits no section.
+- "5 of 6 came back" is out of the listeners who missed the minute just before any of that section's minutes.
 - Someone who gets lost twice in one section counts there as one listener, with the minutes of both stretches. The same goes for coming back.
 - A section that lost just one listener still shows its details: their minutes and reason, and their group if the groups are shown.
 - Sections that cost the same share a rank, and are listed in the talk's order. Those that lost nobody aren't listed.
 - An unsent report, an unsaved outline or a running stopwatch is kept on the device through a reload, until its author signs out.
 - If the sections change under a listener's unsent marks, even while they're away from the page, their report is refused once, and they're asked to check it.
 - Withdrawing a report clears its form, with any changes that weren't saved.
+- A chart leaves out a section's number or its starting minute only where that would crowd another.
+- "Rehearse again" and "Keep as a new draft" add a rehearsal to the end of that talk's series. Any other talk starts a series of its own, as does each that was saved before there were series. Each rehearsal has its own reports, and counts toward the quotas.
+- Where a series has several rehearsals, the speaker sees "Rehearsal 2 of 3", in the order that they were added, whatever their dates or stages. Deleting one renumbers the rest, which stay linked.
+- A section stays the same section when it's renamed, moved or retimed. One that's added is new, even under a removed one's title.
+- A finished rehearsal can be compared with any earlier finished one in its series, and the latest is offered first. A comparison's address names both, so it says that it isn't there once either is deleted.
+- A section's *cost* is the minutes charged to it, divided by the rehearsal's listeners, to one decimal place, with halves rounded up. The change is the later cost minus the earlier, as they're shown. The whole talk's cost comes from all the minutes missed, so it may not be the sum of its column.
+- A comparison lists the later rehearsal's sections in order, under their later titles, and then those that were cut, in their old order. "New" and "Cut" go by those two rehearsals alone. There's no verdict.
+- Its table can be switched to specialists or outsiders if both rehearsals draw that group's curve, and otherwise the screen says why not. Costs are then the group's minutes over its size, with no counts of who got lost.
+- In the editor, a section shows its rank and cost in the latest earlier finished rehearsal, or that it lost nobody there. One that wasn't in that rehearsal shows nothing, even if it was in another.
