@@ -2,7 +2,7 @@
 part findings_meaning
 part findings_proofs
 
-import ./losses { comes_back_in, gets_lost_in, is_in }
+import ./losses { comes_back_in, could_come_back_in, gets_lost_in, is_in }
 import ./outline { Section, length_of }
 import ./report { Background, Report }
 import ./stretches { Reason, Stretch, is_lost }
@@ -24,6 +24,7 @@ pub data SectionFindings {
   outsider_minutes: Int?,  // their part of that, if the groups are shown
   listeners_lost: Int,
   listeners_back: Int,
+  listeners_awaited: Int,      // those who could have come back here, whether or not they did
   still_lost: List<Int>,       // how many of those who got lost here were lost in each minute
   reasons: List<ReasonCount>,  // with the most common first
 }
@@ -115,6 +116,7 @@ fn ranking_of(sections: [Section], reports: [Report], shows_groups: Bool) -> Lis
       outsider_minutes: if shows_groups { of_outsiders[position] } else { none },
       listeners_lost: losses.lost_in(sections, position, reports),
       listeners_back: losses.back_in(sections, position, reports),
+      listeners_awaited: losses.awaited_in(sections, position, reports),
       still_lost: depth_by_minute(begun_here, length_of(sections)),
       reasons: reasons_given(begun_here),
     }

@@ -21,6 +21,30 @@ pub fn sample_reports() -> List<Report> {
   ]
 }
 
+// The audiences of Ann's two rehearsals, which have `sample_outline` and `reworked_outline`.
+pub fn first_audience() -> List<Report> {
+  [
+    heard(:specialist, []),
+    heard(:specialist, [(12, 15)]),
+    heard(:specialist, [(18, 20)]),
+    heard(:outsider, []),
+    heard(:outsider, [(5, 14)]),
+    heard(:outsider, [(6, 12)]),
+    heard(:outsider, [(4, 10)]),
+    heard(:outsider, [(8, 11), (16, 18)]),
+  ]
+}
+
+pub fn second_audience() -> List<Report> {
+  [
+    heard(:specialist, []),
+    heard(:specialist, [(16, 18)]),
+    heard(:outsider, [(5, 7)]),
+    heard(:outsider, [(9, 15)]),
+    heard(:outsider, [(20, 22)]),
+  ]
+}
+
 fn findings_for(reports: [Report]) -> Findings {
   Findings.of(sections, reports.map(report => Report { ..report.joined() }))
 }
@@ -145,6 +169,14 @@ fn plain_comes_back(section_of: [Int], listener: PlainListener, position: Int) -
   false
 }
 
+fn plain_is_awaited(section_of: [Int], listener: PlainListener, position: Int) -> Bool {
+  for at in 1..section_of.size {
+    if section_of[at] == position and listener.minutes[at - 1].lost_in is not none { return true }
+  }
+
+  false
+}
+
 fn plain_reasons(listeners: [PlainListener], position: Int) -> List<ReasonCount> {
   here = listeners.flat_map(it => it.minutes.filter(minute => minute.lost_in == position))
   var counts = List<ReasonCount>()
@@ -182,6 +214,7 @@ fn plain_findings(talk: [Section], reports: [Report]) -> Findings {
         outsider_minutes: if shows_groups { plain_cost(outsiders, position) } else { none },
         listeners_lost: listeners.count(it => plain_cost([it], position) > 0),
         listeners_back: listeners.count(it => plain_comes_back(section_of, it, position)),
+        listeners_awaited: listeners.count(it => plain_is_awaited(section_of, it, position)),
         still_lost: List.filled_by(length, at => {
           Int(listeners.count(it => it.minutes[at].lost_in == position))
         }),

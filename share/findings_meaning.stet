@@ -56,6 +56,8 @@ spec fn is_row_of(
     })
     and row.listeners_lost == reports.count(report => gets_lost_in(sections, row.position, report))
     and row.listeners_back == reports.count(report => comes_back_in(sections, row.position, report))
+    and row.listeners_awaited
+      == reports.count(report => could_come_back_in(sections, row.position, report))
     and is_depth_of(row.still_lost, lost, length_of(sections))
     and are_reasons_of(row.reasons, lost)
 }

@@ -93,6 +93,7 @@ proof fn same_ranking(sections: [Section], a: [Report], b: [Report], shows_group
     prove every i in 0..first.size { first[i].outsider_minutes == second[i].outsider_minutes }
     prove every i in 0..first.size { first[i].listeners_lost == second[i].listeners_lost }
     prove every i in 0..first.size { first[i].listeners_back == second[i].listeners_back }
+    prove every i in 0..first.size { first[i].listeners_awaited == second[i].listeners_awaited }
     prove every i in 0..first.size { first[i] == second[i] }
   }
 }

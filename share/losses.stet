@@ -17,6 +17,11 @@ pub spec fn comes_back_in(sections: [Section], position: Size, report: Report) -
   any stretch in report.stretches { is_in(sections, position, stretch.to) }
 }
 
+// Whether they missed the minute just before any of a section's minutes.
+pub spec fn could_come_back_in(sections: [Section], position: Size, report: Report) -> Bool {
+  any minute: Int { is_in(sections, position, minute) and is_lost(report.stretches, minute - 1) }
+}
+
 // The minutes missed by those who got lost in each section. The whole of a stretch is charged to
 // the section where it began, however far it runs.
 pub fn charges(sections: [Section], lost: [Stretch]) -> List<Int> {
@@ -83,6 +88,18 @@ pub fn back_in(sections: [Section], position: Size, reports: [Report]) -> Int {
   claim result == reports.count(report => comes_back_in(sections, position, report))
 
   reports.count(report => report.stretches.any(it => section_at(sections, it.to) == position))
+}
+
+// How many listeners a section had the chance to bring back.
+pub fn awaited_in(sections: [Section], position: Size, reports: [Report]) -> Int {
+  require position < sections.size
+  claim result == reports.count(report => could_come_back_in(sections, position, report))
+
+  // So the speaker is never told that 6 of 5 came back.
+  claim result >= reports.count(report => comes_back_in(sections, position, report))
+
+  (start, end) = (start_of(sections, position), start_of(sections, position + 1))
+  reports.count(report => report.stretches.any(it => it.from + 1 < end and start <= it.to))
 }
 
 // A section gets the credit only for a minute that was followed right after one that was missed,

@@ -12,6 +12,20 @@ pub fn sample_outline(title: Title = "Anyons") -> Outline {
   }
 }
 
+// The sample's next rehearsal, which has one section added, one renamed and retimed, and one cut.
+pub fn reworked_outline() -> Outline {
+  Outline {
+    ..sample_outline(),
+    date: time.Date.parse("2027-03-08") else panic("that's a date"),
+    sections: [
+      Section { id: 1, title: "Motivation", minutes: 4 },
+      Section { id: 5, title: "Toy model", minutes: 3 },
+      Section { id: 2, title: "Braiding in pictures", minutes: 7 },
+      Section { id: 3, title: "Results", minutes: 8 },
+    ],
+  }
+}
+
 // Its first and third sections have the same id.
 pub fn outline_with_twins() -> Outline {
   var sections: List<Section> = copy sample_outline().sections

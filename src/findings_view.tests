@@ -5,8 +5,8 @@
 //     outsiders     3–20;  6–12;  6–10
 import test_tabs { BrowserTab, css, in_row, open_tab }
 import server/scenarios
-import ../share/findings { sample_reports }
-import ../share/outline { Outline, Section, Sections, Title, sample_outline }
+import ../share/findings { first_audience, sample_reports, second_audience }
+import ../share/outline { Outline, Section, Sections, Title, reworked_outline, sample_outline }
 import ../share/report { Report }
 import ../share/stretches { Minute, spans }
 import ./account { join_by_form, joined }
@@ -214,8 +214,30 @@ test "of two sections that tie as the most costly, the earlier is shaded first" 
 
 test "the sections that brought people back are listed, with the most helpful first" {
   play(() => {
-    expect speakers_tab(sample_reports()).texts(css(".recoveries li"))
-      == ["Results Section 3, 10–18 min 2 came back", "Braiding Section 2, 4–10 min 1 came back"]
+    expect speakers_tab(sample_reports()).texts(css(".recoveries li")) == [
+      "Results Section 3, 10–18 min 2 of 3 came back",
+      "Braiding Section 2, 4–10 min 1 of 4 came back",
+    ]
+  })
+}
+
+test "those who came back are counted out of those who were lost just before one of its minutes" {
+  play(() => {
+    expect speakers_tab(first_audience()).texts(css(".recoveries li")) == [
+      "Results Section 3, 10–18 min 5 of 5 came back",
+      "Outlook Section 4, 18–20 min 1 of 2 came back",
+    ]
+  })
+}
+
+test "that includes someone who got lost in the section, and didn't come back in it" {
+  play(() => {
+    ann = joined("ann")
+    id = finished_talk(ann, second_audience(), outline: reworked_outline())
+    expect ann.open_tab("/talks/{id}").texts(css(".recoveries li")) == [
+      "Results Section 4, 14–22 min 2 of 3 came back",
+      "Braiding in pictures Section 3, 7–14 min 1 of 2 came back",
+    ]
   })
 }
 
