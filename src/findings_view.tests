@@ -6,7 +6,9 @@
 import test_tabs { BrowserTab, css, in_row, open_tab }
 import server/scenarios
 import ../share/findings { first_audience, sample_reports, second_audience }
-import ../share/outline { Outline, Section, Sections, Title, reworked_outline, sample_outline }
+import ../share/outline {
+  Outline, Section, SectionMinutes, Sections, Title, reworked_outline, sample_outline,
+}
 import ../share/report { Report }
 import ../share/stretches { Minute, spans }
 import ./account { join_by_form, joined }
@@ -43,6 +45,35 @@ test "each section's label and boundary line up with its minutes" {
       == [0.0, 4.0, 10.0, 18.0]
     expect tab.attribute(css(".plot svg"), "viewBox") == "0 0 20 100"
     expect path_of(tab, ".boundary[d^='M10 ']") == "M10 0V100"
+  })
+}
+
+test "on a phone, a talk of 40 sections has numbers and minutes all along it, and none collide" {
+  set_time_limit(2m)
+  pattern: List<SectionMinutes> = each([4], [1, 1, 1, 15], [1, 7, 3, 2, 9])
+  play(() => {
+    sections =
+      List.filled_by(40, id => Section { id, title: "Part", minutes: pattern[id % pattern.size] })
+    outline = Outline { ..sample_outline(), sections: Sections(sections) }
+    ann = joined("ann")
+    tab = ann.open_tab("/talks/{finished_talk(ann, sample_reports(), outline: outline)}")
+    for width in [320, 390, 844] {
+      tab.resize(width, 800)
+      for selector in [".axis b", ".axis small"] {
+        labels = tab.bounding_boxes(css(selector))
+        expect labels.size >= 5
+        for i in 1..labels.size {
+          expect 0.0 < labels[i].x - labels[i - 1].x - labels[i - 1].width < 80.0
+        }
+      }
+
+      // Each number is over its own section.
+      (buttons, numbers) = (tab.bounding_boxes(css(".axis > div")), tab.texts(css(".axis b")))
+      for i, label in tab.bounding_boxes(css(".axis b")) {
+        button = buttons[(numbers[i].to_int() else panic("that's a number")) - 1]
+        expect button.x < label.x + label.width / 2.0 < button.x + button.width
+      }
+    }
   })
 }
 

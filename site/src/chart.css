@@ -38,15 +38,14 @@ path { vector-effect: non-scaling-stroke }
 .curve.outsiders { stroke-dasharray: 7 4 }
 
 /* Each section is as wide as its part of the plot, and drops the words that don't fit. */
-.axis { grid-area: 3 / 2; position: relative; display: flex; margin-top: .5rem }
-.axis > div { flex-basis: 0; min-width: 0; container-type: inline-size }
+.axis { grid-area: 3 / 2; position: relative; isolation: isolate; display: flex; margin-top: .5rem }
+.axis > div { flex-basis: 0; min-width: 0; container: section / inline-size }
 .axis button {
   display: block;
   width: calc(100% - 2px);
   height: 3rem;
   margin-inline: 1px;
   padding: .3rem .4rem;
-  overflow: hidden;
   border-radius: 4px;
   background: var(--secondary);
   font-size: .75rem;
@@ -55,18 +54,22 @@ path { vector-effect: non-scaling-stroke }
 }
 .axis button:hover { background: var(--accent) }
 .axis button[aria-pressed=true] { background: color-mix(in srgb, var(--lost) 30%, transparent) }
-.axis span { display: block; overflow: hidden; text-overflow: ellipsis; white-space: nowrap }
+.axis .title { display: block; overflow: hidden; text-overflow: ellipsis; white-space: nowrap }
 .axis small { color: var(--muted-foreground); font-size: .75rem }
 .axis > small { position: absolute; inset: auto 0 0 auto }
 .unit { grid-area: 3 / 1; align-self: end; color: var(--muted-foreground); font-size: .75rem; text-align: end }
-@container (max-width: 3.2rem) {
-  .axis span { display: none }
-  .axis button { padding-inline: 0; text-align: center }
+@container section (max-width: 3.2rem) {
+  .axis .title { display: none }
+  .axis button { display: flex; justify-content: center; align-items: center; padding-inline: 0; text-align: center }
 }
-@container (max-width: 2.8rem) { .axis > div:last-of-type small { visibility: hidden } }
-@container (max-width: 1.3rem) { .axis small { visibility: hidden } }
-@container (max-width: .9rem) { .axis b { visibility: hidden } }
 @media (max-width: 40rem) {
-  .axis button { height: 2rem; padding-inline: 0; text-align: center }
-  .axis span { display: none }
+  .axis button { display: flex; justify-content: center; align-items: center; height: 2rem; padding-inline: 0; text-align: center }
+  .axis .title { display: none }
 }
+
+/* A label may spill over narrow neighbors that have dropped theirs, and then needs space round it. */
+.room { position: relative; z-index: 1; display: block; flex: none; max-width: 2rem; container: room / inline-size; white-space: nowrap; pointer-events: none }
+@container room (max-width: .9rem) { .axis b { visibility: hidden } }
+@container room (max-width: 1.3rem) { .axis small { visibility: hidden } }
+@container section (max-width: .9rem) { @container room (max-width: 1.4rem) { .axis b { visibility: hidden } } }
+@container section (max-width: 1.3rem) { @container room (max-width: 1.55rem) { .axis small { visibility: hidden } } }

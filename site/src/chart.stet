@@ -1,6 +1,7 @@
 // The share of the audience that was still following, through the talk.
 import ../../share/findings { Curve, Findings, SectionFindings }
 import ../../share/outline { Section, length_of, section_at, start_of }
+import ./label_room { rooms_at }
 
 pub table Series | label: Str    | class: Literal {
   everyone       | "Everyone"    | "everyone"
@@ -146,8 +147,20 @@ view Plot(sections: [Section], lines: [Line], shaded: SectionFindings?, minute: 
 }
 
 view SectionAxis(sections: [Section], chosen: Size?, on.choose: Size) {
+  live length = length_of(sections)
+
+  // These are in half minutes, since a section's number goes at its middle.
+  live edges = List.filled_by(sections.size + 1, position => 2 * start_of(sections, position))
+  live middles = List.filled_by(sections.size, it => @edges[it] + sections[it].minutes)
+  live number_rooms = rooms_at(@middles, 2 * @length)
+  live minute_rooms = rooms_at(@edges, 2 * @length)
+
   <div class="axis" role="group" aria-label="Sections">
     for position, section in sections key position {
+      start = start_of(sections, position)
+
+      // The label at the end runs backward, so it takes half of the way there.
+      minute_room = min(@minute_rooms[position], @length - start)
       <div style.flex-grow="{section.minutes}">
         <button
           class="plain"
@@ -156,12 +169,17 @@ view SectionAxis(sections: [Section], chosen: Size?, on.choose: Size) {
           data-tip={section.title}
           on.click={on.choose(position)}
         >
-          <b>"{position + 1}"</b>
-          <span>{section.title}</span>
+          <Room half_minutes={@number_rooms[position]} section={section}><b>"{position + 1}"</b></Room>
+          <span class="title">{section.title}</span>
         </button>
-        <small>"{start_of(sections, position)}"</small>
+        <Room half_minutes={minute_room} section={section}><small>"{start}"</small></Room>
       </div>
     }
-    <small>"{length_of(sections)}"</small>
+    <small>"{@length}"</small>
   </div>
+}
+
+// A box as wide as its label's room, by which the style sheet tells whether the label fits.
+view Room(half_minutes: Int, section: Section, children: view()) {
+  <span class="room" style.width="{percent(half_minutes, 2 * section.minutes)}cqw">children()</span>
 }
