@@ -19,7 +19,9 @@ pub spec fn comes_back_in(sections: [Section], position: Size, report: Report) -
 
 // Whether they missed the minute just before any of a section's minutes.
 pub spec fn could_come_back_in(sections: [Section], position: Size, report: Report) -> Bool {
-  any minute: Int { is_in(sections, position, minute) and is_lost(report.stretches, minute - 1) }
+  any minute: Int {
+    is_in(sections, position, minute) and is_lost(report.stretches, minute - 1)
+  }
 }
 
 // The minutes missed by those who got lost in each section. The whole of a stretch is charged to

@@ -12,7 +12,8 @@ pub type Title = Text
 
 pub type SectionMinutes = Int where 1 <= it <= 60, "Enter 1 to 60."
 
-// The id only tells the editor's rows apart. Everywhere else a section is known by its position.
+// The id follows a section through edits, and from one rehearsal to the next. Within a rehearsal,
+// a section is known by its position.
 pub data Section { key id: Int, title: Title, minutes: SectionMinutes }
 
 Section is Json

@@ -101,6 +101,7 @@ fn use_talks(speaker: TestClient, listener: TestClient, name: Str) {
   _ = audience_of(id, 5, prefix: "{name}-")
   speaker.send(closing(id))
   _ = speaker.send(Server.results.get(id))
+  _ = speaker.send(Server.talks.rehearse_again(id, sample_outline(title)))
   _ = listener.send(reporting(opened_talk(speaker, title), :outsider, [(3, 6)]))
 
   spare = opened_talk(speaker, title)

@@ -65,6 +65,8 @@ test "one speaker can't add talks without end, and makes room by deleting one" {
     (eve, adding) = (joined("eve"), Server.talks.create(sample_outline()))
     ids = List.filled_by(300, _ => eve.send(adding))
     expect eve.send(adding) fails e and e.kind is :forbidden
+    expect eve.send(Server.talks.rehearse_again(ids[0], sample_outline())) fails e
+      and e.kind is :forbidden
     _ = joined("ann").send(adding)
 
     first = Standing { id: ids[0], stage: :draft, has_enough_reports: false }

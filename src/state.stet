@@ -15,23 +15,39 @@ pub type UserName = Text
 
 pub type Stage = draft | open | closed
 
-pub data Talk { speaker_id: Text, outline: Outline, stage: Stage = :draft }
+pub data Talk {
+  speaker_id: Text,
+  outline: Outline,
+  stage: Stage = :draft,
+
+  // The id of the talk that began its series, even if that's been deleted. It's none if this did.
+  begun_by: Text? = none,
+}
+
+// The speaker's id and the first talk's, so that two speakers' talks can't be in one series.
+pub type SeriesKey = (Text, Text)
+
+pub fn Talk.series(self, own_id: Str) -> SeriesKey { (@speaker_id, @begun_by else own_id) }
 
 pub data TalkIndexes {
   speaker: store.Index<Text>,
   open: store.Index<Text>,        // by speaker
   open_by_id: store.Index<Text>,  // which is the order that they were added in
+  series: store.Index<SeriesKey>,
 }
 
 pub TalkIndexes is store.Indexes<Text, Talk> {
   fn add_keys(edit self, id: Text, talk: Talk) {
     @speaker.add(talk.speaker_id)
+    @series.add(talk.series(id))
     if talk.stage is :open {
       @open.add(talk.speaker_id)
       @open_by_id.add(id)
     }
   }
 }
+
+pub type Talks = store.Table<Text, Talk, store.InMemory, TalkIndexes>
 
 // The talk's id and the listener's, so that nobody can have two reports on one talk.
 pub type ReportKey = (Text, Text)
@@ -55,7 +71,7 @@ pub ReportIndexes is store.Indexes<ReportKey, SavedReport> {
 pub type State {
   // By user id. Show these to others, and not email addresses.
   pub names: store.Table<Text, UserName> = store.Table(),
-  pub talks: store.Table<Text, Talk, store.InMemory, TalkIndexes> = store.Table(),  // by id
+  pub talks: Talks = store.Table(),  // by id
   pub reports: store.Table<ReportKey, SavedReport, store.InMemory, ReportIndexes> = store.Table(),
 }
 
@@ -152,6 +168,16 @@ pub State is saved_state.Stored {
 
     kept_few_open = tx.keeps_rule("a speaker can only have so many talks open", few_are_open)
     proved require kept_few_open
+
+    in_own_series = talks.all_changes(before.talks, (id, old_talk, new_talk) => {
+      talk = new_talk else return true
+      if old_talk is some(was) { return talk.begun_by == was.begun_by }
+      talk.begun_by is none or before.talks.count_by(it => it.series, talk.series(id)) > 0
+    })
+
+    kept_series =
+      tx.keeps_rule("a talk only joins a series of its speaker's, and stays in it", in_own_series)
+    proved require kept_series
 
     ids_differ = talks.all_new_values(
       before.talks,

@@ -68,6 +68,19 @@ test "a speaker who had too many before there were quotas can close or delete th
   expect is_allowed(before, "ann", db => db.talks.remove("talk0"))
 }
 
+test "a talk only joins a series of its speaker's, and stays in it" {
+  var before = with_talk(:draft)
+  (anns, bos) =
+    (Talk { ..talk_by("ann"), begun_by: "talk" }, Talk { ..talk_by("bo"), begun_by: "talk" })
+  expect is_allowed(before, "ann", db => db.talks.put("second", anns))
+  expect not is_allowed(before, "bo", db => db.talks.put("second", bos))
+
+  before.talks.put("second", anns)
+  before.talks.remove("talk")
+  expect is_allowed(before, "ann", db => db.talks.put("third", anns))
+  expect not is_allowed(before, "ann", db => db.talks.put("second", talk_by("ann")))
+}
+
 test "each of a talk's sections has its own id" {
   twins = Talk { ..talk_by("ann"), outline: outline_with_twins() }
   expect not is_allowed(with_talk(:draft), "ann", db => db.talks.put(each("talk", "new"), twins))

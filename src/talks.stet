@@ -7,42 +7,53 @@ import ../share/quotas { max_talks_each }
 import ../share/report { Report }
 import ./access
 import ./account
+import ./series
 import ./state { database, State }
 
 pub type Stage = state.Stage
+pub type Place = series.Place
 
 // What a user is to a talk, with what that lets them know of its reports.
 pub type Part = speaker(report_count: Int) | listener(own_report: Report?)
 
 // A talk, as one user may see it.
-pub data Talk { key id: Text, outline: Outline, speaker: Text, stage: Stage, my_part: Part }
+pub data Talk {
+  key id: Text,
+  outline: Outline,
+  speaker: Text,
+  stage: Stage,
+  my_part: Part,
+  place: Place?,  // in its series, which only its speaker is told
+}
 
 pub data Overview { mine: List<Talk>, to_report_on: List<Talk>, reported_on: List<Talk> }
 
 // An outline is fixed while it has reports.
-pub data OutlineToEdit { outline: Outline, is_fixed: Bool, is_open: Bool }
+pub data OutlineToEdit { outline: Outline, is_fixed: Bool, is_open: Bool, place: Place? }
 
 fn shown(db: State, user: User, id: Str) -> Talk {
   saved = access.visible_talk(db, user, id)
+  is_speaker = access.is_speaker(user, saved)
   Talk {
     id,
     outline: saved.outline,
     speaker: account.name_of(db, saved.speaker_id),
     stage: saved.stage,
-    my_part: if access.is_speaker(user, saved) {
+    my_part: if is_speaker {
       :speaker(db.report_count(id))
     } else {
       :listener(access.own_report(db, user, id))
     },
+    place: if is_speaker { series.place_of(db.talks, id) } else { none },
   }
 }
 
-// Whether each is a saved talk, and none is someone else's draft.
+// Whether each is a saved talk, and none of someone else's is a draft or has a number.
 spec fn are_visible(db: State, user: User, listed: [Talk]) -> Bool {
   every talk in listed {
     db.talks.row(talk.id) is some(saved)
       and talk.outline == saved.outline
-      and (saved.speaker_id == user.id or saved.stage != :draft)
+      and (saved.speaker_id == user.id or (saved.stage != :draft and talk.place is none))
   }
 }
 
@@ -68,6 +79,14 @@ export query get(user: User, db: State, id: Text) -> Talk {
 
   claim if succeeds and db.talks.row(id) is some(saved) {
     result.id == id and result.speaker == (db.names.row(saved.speaker_id) else "")
+  }
+
+  claim if succeeds and db.talks.row(id) is some(saved) {
+    if saved.speaker_id == user.id {
+      result.place == series.place_of(db.talks, id)
+    } else {
+      result.place is none
+    }
   }
 
   shown(db, user, id)
@@ -112,6 +131,7 @@ export query outline_to_edit(user: User, db: State, id: Text) -> OutlineToEdit {
       and result.outline == saved.outline
       and result.is_fixed == not may_edit(db, user, id)
       and result.is_open == (saved.stage is :open)
+      and result.place == series.place_of(db.talks, id)
   }
 
   talk = access.own_talk(db, user, id)
@@ -119,6 +139,7 @@ export query outline_to_edit(user: User, db: State, id: Text) -> OutlineToEdit {
     outline: talk.outline,
     is_fixed: db.report_count(id) > 0,
     is_open: talk.stage is :open,
+    place: series.place_of(db.talks, id),
   }
 }
 
@@ -136,13 +157,42 @@ export mutation create(user: User, edit db: State, edit tx: Tx, outline: Outline
       and db.talks.differs_only_at((old db).talks, result)
   }
 
+  add_draft(user, edit db, edit tx, outline, begun_by: none)
+}
+
+// Adds a draft to the end of a talk's series, and returns its id.
+export mutation rehearse_again(
+  user: User,
+  edit db: State,
+  edit tx: Tx,
+  id: Text,
+  outline: Outline,
+) -> Text {
+  claim succeeds
+    == ((old db).talks.row(id)?.speaker_id == user.id
+      and (old db).talks.count_by(it => it.speaker, user.id) < 300
+      and outline.has_distinct_ids())
+  claim if succeeds {
+    db.talks.row(result) is some(added)
+      and added.outline == outline
+      and added.stage is :draft
+      and series.are_in_one_series(db.talks, id, result)
+      and (old db).talks.row(result) is none
+      and db.talks.differs_only_at((old db).talks, result)
+  }
+
+  (_, first_id) = access.own_talk(db, user, id).series(id)
+  add_draft(user, edit db, edit tx, outline, begun_by: first_id)
+}
+
+fn add_draft(user: User, edit db: State, edit tx: Tx, outline: Outline, begun_by: Text?) -> Text {
   if db.talks.count_by(it => it.speaker, user.id) >= max_talks_each {
     fail calls.forbidden("You can keep up to {max_talks_each} talks. Delete one to make room.")
   }
 
   check_ids(outline)
   id = tx.new_id()
-  db.talks.insert(id, state.Talk { speaker_id: user.id, outline })
+  db.talks.insert(id, state.Talk { speaker_id: user.id, outline, begun_by })
   id
 }
 

@@ -77,6 +77,7 @@ test "a run outlasts a report and a reload, and its times are kept in a new draf
     [kept, reported] = ann.send(Server.talks.overview()).mine else panic("she should have two")
     expect tab.address() == "/talks/{kept.id}" and kept.outline.title == "Anyons"
     expect kept.stage is :draft and kept.my_part == :speaker(0)
+    expect tab.is_visible("Rehearsal 2 of 2")
     expect reported.id == id and reported.outline == sample_outline()
     expect reported.stage is :open and reported.my_part == :speaker(1)
     expect saved_report(bo, id)?.stretches == spans([(5, 8)])

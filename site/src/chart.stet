@@ -169,7 +169,9 @@ view SectionAxis(sections: [Section], chosen: Size?, on.choose: Size) {
           data-tip={section.title}
           on.click={on.choose(position)}
         >
-          <Room half_minutes={@number_rooms[position]} section={section}><b>"{position + 1}"</b></Room>
+          <Room half_minutes={@number_rooms[position]} section={section}>
+            <b>"{position + 1}"</b>
+          </Room>
           <span class="title">{section.title}</span>
         </button>
         <Room half_minutes={minute_room} section={section}><small>"{start}"</small></Room>

@@ -9,6 +9,7 @@ import ../../src/talks { OutlineToEdit }
 import ./layout { Shell }
 import ./outline_fields { OutlineFields, add_section }
 import ./stopwatch { timing_of }
+import ./talk_parts { RehearsalNumber }
 
 view NewTalkScreen() at "/new" in Shell {
   var today = locale.local_date(Clock.now())
@@ -61,7 +62,7 @@ view EditTalkScreen(id: Text) at "/talks/{id}/edit" in Shell {
     <h1>"Listeners have marked this outline, so it can't be changed now."</h1>
     <a href="/">"Go to the talks"</a>
   } else {
-    <h1>"Edit your talk"</h1>
+    <hgroup><RehearsalNumber place={@saved.place}/><h1>"Edit your talk"</h1></hgroup>
     <EditForm id={id} saved={@saved} timing={@timing}/>
   }
 }
@@ -82,7 +83,7 @@ view EditForm(id: Str, saved: OutlineToEdit, timing: timing_of) {
     on.submit={
       if saved.is_fixed {
         // allow(unchecked-edit): this adds a talk, so there's nothing to overwrite.
-        leave_for(await Server.talks.create(form))
+        leave_for(await Server.talks.rehearse_again(id, form))
         toasts.show("This is a new draft. The earlier talk keeps its reports.")
       } else {
         await Server.talks.update(id, form)

@@ -4,7 +4,7 @@ import ../../share/quotas { max_waiting_talks }
 import ../../share/report { min_reports }
 import ../../src/talks { Talk }
 import ./layout { Shell }
-import ./talk_parts { byline }
+import ./talk_parts { RehearsalNumber, byline }
 
 view HomeScreen() at "/" in Shell {
   live overview = await Server.talks.overview()
@@ -52,6 +52,7 @@ view TalkCards(talks: [Talk], children: view()) {
 view TalkCard(talk: Talk) {
   <li class="card">
     <h3><a href="/talks/{talk.id}">{talk.outline.title}</a></h3>
+    <RehearsalNumber place={talk.place}/>
     <p class="muted">{byline(talk)}</p>
     <div class="strip" aria-hidden="true">
       for position, section in talk.outline.sections key position {

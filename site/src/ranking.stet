@@ -124,7 +124,9 @@ pub view Recoveries(sections: [Section], found: Findings) {
           {sections[section.position].title}
           <small>"Section {section.position + 1}, {time_span(sections, section.position)}"</small>
         </div>
-        <span class="badge success">"{section.listeners_back} of {section.listeners_awaited} came back"</span>
+        <span class="badge success">
+          "{section.listeners_back} of {section.listeners_awaited} came back"
+        </span>
       </li>
     }
   </ol>

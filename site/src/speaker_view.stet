@@ -35,7 +35,7 @@ pub view SpeakerView(talk: Talk, report_count: Int) {
             "Back to your timed run"
           </a>
         }
-        <RehearseAgainButton outline={talk.outline}/>
+        <RehearseAgainButton id={talk.id} outline={talk.outline}/>
       }
       <DeleteButton standing={@standing}/>
     </div>
@@ -64,13 +64,13 @@ view Results(talk: Talk) {
 }
 
 // An outline is fixed once it has reports, so the next attempt starts from a copy.
-view RehearseAgainButton(outline: Outline) {
+view RehearseAgainButton(id: Str, outline: Outline) {
   <button
     class="ghost"
     on.click={
       date = locale.local_date(Clock.now()) else outline.date
-      id = await Server.talks.create(Outline { ..outline, date })
-      router.push("/talks/{id}/edit")
+      next_id = await Server.talks.rehearse_again(id, Outline { ..outline, date })
+      router.push("/talks/{next_id}/edit")
       toasts.show("This is a new draft. The earlier talk keeps its reports.")
     }
   >

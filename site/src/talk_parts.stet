@@ -1,7 +1,7 @@
 // The pieces that several screens use to describe a talk.
 import locale
 import ../../share/outline { Section, start_of }
-import ../../src/talks { Talk }
+import ../../src/talks { Place, Talk }
 
 // Says who gave a talk, when, and for how long.
 pub fn byline(talk: Talk) -> Text {
@@ -18,11 +18,18 @@ pub view TalkHeader(talk: Talk, children: view()) {
   <title>{talk.outline.title}</title>
   <header>
     <hgroup>
+      <RehearsalNumber place={talk.place}/>
       <h1>{talk.outline.title}</h1>
       <p>{byline(talk)}</p>
     </hgroup>
     children()
   </header>
+}
+
+pub view RehearsalNumber(place: Place?) {
+  if place is some(it) {
+    <p class="rehearsal-number">"Rehearsal {it.number} of {it.count}"</p>
+  }
 }
 
 pub view SectionNumber(position: Int) { <span class="section-number">"{position + 1}"</span> }
