@@ -47,6 +47,21 @@ pub fn Outline.has_distinct_ids(self) -> Bool {
   true
 }
 
+// The sections as a listener gets them. Their own ids would show which talks are in one series.
+pub fn unlinked(sections: Sections) -> Sections {
+  claim result.size == sections.size
+  claim every position, section in result {
+    section.id == position
+      and section.title == sections[position].title
+      and section.minutes == sections[position].minutes
+  }
+
+  Sections(List.filled_by(sections.size, position => Section {
+    ..sections[position],
+    id: position,
+  }))
+}
+
 // The minute at which a section begins.
 pub fn start_of(sections: [Section], position: Size) -> Int { length_of(sections[..position]) }
 

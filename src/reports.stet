@@ -2,7 +2,7 @@
 import calls { Edit, Seen }
 import server/backend { User }
 import server/private_rows { Private }
-import ../share/outline { Sections }
+import ../share/outline { Sections, unlinked }
 import ../share/report { Report }
 import ./access
 import ./state { State, Submission }
@@ -22,7 +22,7 @@ export mutation send(
     == ((old db).talks.row(id) is some(talk)
       and talk.speaker_id != user.id
       and talk.stage is :open
-      and sections.value == talk.outline.sections
+      and unlinked(sections.value) == unlinked(talk.outline.sections)
       and change.over(saved_before) returns some(sent)
       and every stretch in sent.stretches { stretch.to <= talk.outline.length() })
   claim if succeeds {
@@ -38,8 +38,8 @@ export mutation send(
   }
 
   outline = access.talk_to_report_on(db, user, id).outline
-  sections.check_unchanged(
-    outline.sections,
+  Seen.of(unlinked(sections.value)).check_unchanged(
+    unlinked(outline.sections),
     message: "The speaker has changed the sections. Check your marks, and send them again.",
   )
 

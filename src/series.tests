@@ -4,10 +4,11 @@ import test_tabs { css }
 import time
 import server/scenarios { TestClient, anonymous, kill, start }
 import server/two_worlds
-import ../share/outline { Outline, sample_outline }
+import ../share/outline { Outline, Section, Sections, sample_outline }
+import ../share/report { Report }
 import ./account { joined, signed_in }
 import ./main { play }
-import ./reports { reporting }
+import ./reports { reporting, sending }
 import ./stages { Standing, audience_of, opened_talk }
 import ./talks
 
@@ -115,5 +116,28 @@ test "nothing that a listener is sent changes when a third rehearsal is added as
       outsiders: [bo, admin, anonymous()],
       () => ann.post_call(Server.talks.rehearse_again(second, sample_outline())),
     )
+  })
+}
+
+// The editor gives each added section a random id, so ids that two talks share would link them.
+test "a listener can't tell a next rehearsal from a talk that was typed in again" {
+  set_time_limit(5m)
+  two_worlds.run(play, worlds => {
+    (ann, bo) = (joined("ann"), joined("bo"))
+    first = opened_talk(ann)
+    sections = sample_outline().sections.map(section => Section { ..section, id: section.id + 70 })
+    retyped = Outline { ..sample_outline(), sections: Sections(sections) }
+    _ = worlds.secretly_either(
+      owner: copy ann,
+      outsiders: [copy bo],
+      () => ann.post_call(Server.talks.rehearse_again(first, sample_outline())),
+      () => ann.post_call(Server.talks.create(retyped)),
+    )
+
+    second = copy ann.send(Server.talks.overview()).mine[0].id
+    ann.send(Server.stages.open(second))
+
+    // Nor can he try out a guess at the ids.
+    _ = bo.send(sending(second, Report { background: :outsider }, outline: retyped))
   })
 }

@@ -2,7 +2,7 @@
 import calls { Edit }
 import server/backend { Tx, User }
 import server/members { Members }
-import ../share/outline { Outline }
+import ../share/outline { Outline, unlinked }
 import ../share/quotas { max_talks_each }
 import ../share/report { Report }
 import ./access
@@ -36,7 +36,11 @@ fn shown(db: State, user: User, id: Str) -> Talk {
   is_speaker = access.is_speaker(user, saved)
   Talk {
     id,
-    outline: saved.outline,
+    outline: if is_speaker {
+      saved.outline
+    } else {
+      Outline { ..saved.outline, sections: unlinked(saved.outline.sections) }
+    },
     speaker: account.name_of(db, saved.speaker_id),
     stage: saved.stage,
     my_part: if is_speaker {
@@ -48,12 +52,21 @@ fn shown(db: State, user: User, id: Str) -> Talk {
   }
 }
 
-// Whether each is a saved talk, and none of someone else's is a draft or has a number.
+// Whether it has the saved outline, and for a listener, no trace of a series.
+spec fn is_shown_from(talk: Talk, saved: state.Talk, user: User) -> Bool {
+  if saved.speaker_id == user.id { return talk.outline == saved.outline }
+  talk.outline.title == saved.outline.title
+    and talk.outline.date == saved.outline.date
+    and talk.outline.sections == unlinked(saved.outline.sections)
+    and talk.place is none
+}
+
+// Whether each is a saved talk, and none is someone else's draft.
 spec fn are_visible(db: State, user: User, listed: [Talk]) -> Bool {
   every talk in listed {
     db.talks.row(talk.id) is some(saved)
-      and talk.outline == saved.outline
-      and (saved.speaker_id == user.id or (saved.stage != :draft and talk.place is none))
+      and is_shown_from(talk, saved, user)
+      and (saved.speaker_id == user.id or saved.stage != :draft)
   }
 }
 
@@ -71,7 +84,7 @@ export query get(user: User, db: State, id: Text) -> Talk {
   claim succeeds
     == (db.talks.row(id) is some(saved) and (saved.speaker_id == user.id or saved.stage != :draft))
   claim if succeeds and db.talks.row(id) is some(saved) {
-    result.outline == saved.outline and result.stage == saved.stage and match result.my_part {
+    is_shown_from(result, saved, user) and result.stage == saved.stage and match result.my_part {
       :speaker(count) => saved.speaker_id == user.id and count == db.reports.count_in(:under(id))
       :listener(report) => saved.speaker_id != user.id and report == access.own_report(db, user, id)
     }
@@ -81,12 +94,8 @@ export query get(user: User, db: State, id: Text) -> Talk {
     result.id == id and result.speaker == (db.names.row(saved.speaker_id) else "")
   }
 
-  claim if succeeds and db.talks.row(id) is some(saved) {
-    if saved.speaker_id == user.id {
-      result.place == series.place_of(db.talks, id)
-    } else {
-      result.place is none
-    }
+  claim if succeeds and db.talks.row(id)?.speaker_id == user.id {
+    result.place == series.place_of(db.talks, id)
   }
 
   shown(db, user, id)
