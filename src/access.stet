@@ -7,6 +7,7 @@ import server/private_rows
 import ../share/findings { Findings }
 import ../share/quotas { max_waiting_talks }
 import ../share/report { Report, min_reports }
+import ./series
 import ./state { State, Talk, report_in }
 
 // ## Talks
@@ -128,4 +129,27 @@ pub fn findings_on(db: State, user: User, id: Str) -> Findings {
 
   prove identical(reports, db.reports_on(id))
   Findings.of(talk.outline.sections, reports)
+}
+
+// ## Series
+
+pub spec fn is_finished_before(db: State, earlier_id: Str, id: Str) -> Bool {
+  series.are_in_one_series(db.talks, id, earlier_id)
+    and earlier_id < id
+    and db.is_finished(earlier_id)
+}
+
+// The ids of the finished rehearsals that come before one of the user's own, in order.
+pub fn finished_before(db: State, user: User, id: Str) -> List<Text> {
+  claim succeeds == (db.talks.row(id)?.speaker_id == user.id)
+  claim if succeeds {
+    every other_id: Text { result.has(other_id) == is_finished_before(db, other_id, id) }
+  }
+
+  claim if succeeds {
+    every i in 1..result.size { result[i - 1] < result[i] }
+  }
+
+  _ = own_talk(db, user, id)
+  series.rehearsals_of(db.talks, id).filter(other_id => other_id < id and db.is_finished(other_id))
 }

@@ -4,6 +4,7 @@ import server/scenarios { TestClient, anonymous }
 import server/two_worlds
 import ../share/outline { Title, sample_outline }
 import ./account { joined, signed_in }
+import ./comparisons
 import ./main { play }
 import ./people { invited }
 import ./reports { reporting }
@@ -98,10 +99,15 @@ fn use_talks(speaker: TestClient, listener: TestClient, name: Str) {
   id = opened_talk(speaker, title)
   report = listener.send(reporting(id, :outsider, [(3, 6)]))
   listener.send(Server.reports.withdraw(id, Seen.of(report)))
-  _ = audience_of(id, 5, prefix: "{name}-")
+  audience = audience_of(id, 5, prefix: "{name}-")
   speaker.send(closing(id))
   _ = speaker.send(Server.results.get(id))
-  _ = speaker.send(Server.talks.rehearse_again(id, sample_outline(title)))
+
+  next = speaker.send(Server.talks.rehearse_again(id, sample_outline(title)))
+  speaker.send(Server.stages.open(next))
+  for member in audience { _ = member.send(reporting(next, :outsider, [])) }
+  speaker.send(closing(next))
+  _ = speaker.send(Server.comparisons.get(next, id))
   _ = listener.send(reporting(opened_talk(speaker, title), :outsider, [(3, 6)]))
 
   spare = opened_talk(speaker, title)
