@@ -52,4 +52,4 @@ fieldset[name=code] { display: contents }
   .with-aside > aside { grid-area: 1 / 2 }
 }
 .with-aside aside > header { justify-content: space-between; margin: 0 }
-.ranking tr:has(.chosen) { --row-background: color-mix(in srgb, var(--lost) 8%, var(--card)) }
+:is(.ranking, .comparison) tr:has(.chosen) { --row-background: color-mix(in srgb, var(--lost) 8%, var(--card)) }

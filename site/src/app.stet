@@ -4,6 +4,7 @@ import calls { CallError }
 import site
 import ./layout { Layout }
 import ./account_screen
+import ./comparison_screen
 import ./editor_screens
 import ./example_screen
 import ./home_screen

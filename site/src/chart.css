@@ -24,12 +24,13 @@
   text-align: end;
 }
 
-.plot { position: relative; height: clamp(13rem, 24vw, 19rem); touch-action: pan-y }
+.plot { position: relative; height: var(--plot-height, clamp(13rem, 24vw, 19rem)); touch-action: pan-y }
 .plot:has(:focus-visible) { outline: 2px solid var(--ring); outline-offset: 4px }
 .plot input { position: absolute; inset: 0; width: 100%; height: 100%; opacity: 0; pointer-events: none }
 svg { display: block; width: 100%; height: 100%; overflow: visible }
 path { vector-effect: non-scaling-stroke }
 .followed { fill: var(--followed) }
+.tint { fill: var(--lost); opacity: .1 }
 .charged { fill: var(--lost); opacity: .38 }
 .rule { stroke: var(--foreground); opacity: .1; shape-rendering: crispEdges }
 .cursor { fill: var(--foreground); opacity: .1 }

@@ -57,10 +57,19 @@ fn charged_area(everyone: Curve, section: SectionFindings) -> Text {
   path
 }
 
-// `shaded` is the section whose cost is picked out, and `on.choose` asks for another.
-pub view Chart(sections: [Section], found: Findings, shaded: SectionFindings?, on.choose: Size) {
+// `shaded` is the section whose cost is picked out, and `on.choose` asks for another. Beside
+// another chart, `shared_scale` is the minutes that the full width stands for, and the shaded
+// section's own minutes are tinted too, since they differ between the charts.
+pub view Chart(
+  sections: [Section],
+  found: Findings,
+  shaded: SectionFindings?,
+  shared_scale: Int? = none,
+  on.choose: Size,
+) {
   live lines = lines_of(found)
   live length = length_of(sections)
+  live width = 100.0 * F64(@length) / F64(shared_scale else @length)
   var pointed: Int? = none
 
   <div class="chart">
@@ -70,12 +79,19 @@ pub view Chart(sections: [Section], found: Findings, shaded: SectionFindings?, o
     </div>
     <div
       class="plot"
+      style.width="{@width}%"
       on.pointermove={
         @pointed = (event.x / event.width * F64(@length)).floor().to_int_clamped(0, @length - 1)
       }
       on.pointerleave={@pointed = none}
     >
-      <Plot sections={sections} lines={@lines} shaded={shaded} minute={@pointed}/>
+      <Plot
+        sections={sections}
+        lines={@lines}
+        shaded={shaded}
+        is_tinted={shared_scale is not none}
+        minute={@pointed}
+      />
 
       // This can't be seen. It lets the keys move along the curves, as the pointer does.
       <input
@@ -90,7 +106,12 @@ pub view Chart(sections: [Section], found: Findings, shaded: SectionFindings?, o
       />
     </div>
     <small class="unit">"min"</small>
-    <SectionAxis sections={sections} chosen={shaded?.position} on.choose={on.choose(value)}/>
+    <SectionAxis
+      sections={sections}
+      width={@width}
+      chosen={shaded?.position}
+      on.choose={on.choose(value)}
+    />
   </div>
 }
 
@@ -121,7 +142,13 @@ view Legend(sections: [Section], lines: [Line], minute: Int?) {
   </div>
 }
 
-view Plot(sections: [Section], lines: [Line], shaded: SectionFindings?, minute: Int?) {
+view Plot(
+  sections: [Section],
+  lines: [Line],
+  shaded: SectionFindings?,
+  is_tinted: Bool,
+  minute: Int?,
+) {
   live length = length_of(sections)
   live everyone = lines[0].curve
 
@@ -133,6 +160,11 @@ view Plot(sections: [Section], lines: [Line], shaded: SectionFindings?, minute: 
   >
     <path class="followed" d="{steps(@everyone)}V100H0Z"/>
     if shaded is some(section) {
+      if is_tinted {
+        (start, minutes) =
+          (start_of(sections, section.position), sections[section.position].minutes)
+        <path class="tint" d="M{start} 0h{minutes}V100H{start}Z"/>
+      }
       <path class="charged" d={charged_area(@everyone, section)}/>
     }
     for y in [0, 25, 50, 75, 100] { <path class="rule" d="M0 {y}H{@length}"/> }
@@ -146,7 +178,7 @@ view Plot(sections: [Section], lines: [Line], shaded: SectionFindings?, minute: 
   </svg>
 }
 
-view SectionAxis(sections: [Section], chosen: Size?, on.choose: Size) {
+view SectionAxis(sections: [Section], width: F64, chosen: Size?, on.choose: Size) {
   live length = length_of(sections)
 
   // These are in half minutes, since a section's number goes at its middle.
@@ -155,7 +187,7 @@ view SectionAxis(sections: [Section], chosen: Size?, on.choose: Size) {
   live number_rooms = rooms_at(@middles, 2 * @length)
   live minute_rooms = rooms_at(@edges, 2 * @length)
 
-  <div class="axis" role="group" aria-label="Sections">
+  <div class="axis" style.width="{width}%" role="group" aria-label="Sections">
     for position, section in sections key position {
       start = start_of(sections, position)
 

@@ -97,7 +97,7 @@ view Summary(found: Findings) {
   </dl>
 }
 
-view Cost(title: Str, section: SectionFindings, listeners: Int) {
+pub view Cost(title: Str, section: SectionFindings, listeners: Int) {
   if section.listeners_lost == 0 {
     "Nobody got lost in “{title}”."
   } else {

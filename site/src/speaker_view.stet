@@ -10,6 +10,7 @@ import ../../share/report { min_reports }
 import ../../src/results
 import ../../src/stages { Standing }
 import ../../src/talks { Talk }
+import ./comparison_screen { CompareLink }
 import ./findings_view { FindingsView }
 import ./next_step { NextStep }
 import ./stopwatch { timing_of }
@@ -22,10 +23,12 @@ pub view SpeakerView(talk: Talk, report_count: Int) {
     has_enough_reports: report_count >= min_reports,
   }
 
+  live is_finished = talk.stage is :closed and @standing.has_enough_reports
   live timing = timing_of(talk.id)
 
   <TalkHeader talk={talk}>
     <div class="row">
+      if @is_finished { <CompareLink id={talk.id}/> }
       if report_count == 0 {
         <a class="button ghost" href="/talks/{talk.id}/edit"><Icon name={icons.pencil}/>"Edit"</a>
       } else {
@@ -40,7 +43,7 @@ pub view SpeakerView(talk: Talk, report_count: Int) {
       <DeleteButton standing={@standing}/>
     </div>
   </TalkHeader>
-  if talk.stage is :closed and @standing.has_enough_reports {
+  if @is_finished {
     <Results talk={talk}/>
   } else {
     <div class="with-aside">

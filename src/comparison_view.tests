@@ -1,0 +1,156 @@
+// Scenes that read back a comparison. The answers are worked out by hand, from `first_audience` and
+// `second_audience`.
+import test_tabs { BrowserTab, css }
+import server/scenarios { kill, start }
+import ../share/findings { first_audience, second_audience }
+import ../share/report { Report }
+import ../share/stretches { spans }
+import ./comparisons { Anyons, two_drafts, two_finished }
+import ./main { play }
+import ./stages { closing }
+
+with scenarios, test_tabs
+
+fn comparing(anyons: Anyons) -> BrowserTab {
+  anyons.ann.open_tab("/talks/{anyons.second}/compare/{anyons.first}")
+}
+
+fn rows(tab: BrowserTab) -> List<Text> { tab.texts(css(".comparison tbody tr")) }
+
+test "the second rehearsal is compared with the first, on a wide screen or a phone" {
+  play(() => {
+    anyons = two_finished()
+    tab = anyons.ann.open_tab("/talks/{anyons.second}")
+    tab.click("Compare with rehearsal 1")
+    expect tab.address() == "/talks/{anyons.second}/compare/{anyons.first}"
+    expect tab.texts(css("figure hgroup p")) == [
+      "Mar 1, 2027 · 20 min · 8 listeners · 81% following",
+      "Mar 8, 2027 · 22 min · 5 listeners · 89% following",
+    ]
+
+    expect tab.has_text(css("main"), "Small audiences differ by chance")
+    for width in [1280, 320] {
+      tab.resize(width, 800)
+      expect rows(tab) == [
+        "Motivation 0.0 (0 of 8) 0.0 (0 of 5) 0.0",
+        "Toy model New 0.4 (1 of 5)",
+        "Braiding in pictures 3.0 (4 of 8) 1.2 (1 of 5) −1.8",
+        "Results 0.6 (2 of 8) 0.8 (2 of 5) +0.2",
+        "Outlook 0.3 (1 of 8) Cut",
+        "Whole talk 3.9 2.4 −1.5",
+      ]
+
+      expect not tab.overflows_horizontally(css("html, .comparison"))
+      for part in [".plot", ".axis"] {
+        [earlier, later] = tab.bounding_boxes(css(part)) else panic("there should be two charts")
+        expect earlier.x == later.x and (earlier.width / 20.0 - later.width / 22.0).abs() < 0.01
+      }
+    }
+  })
+}
+
+// Where the chosen section is tinted in a chart, and where the shading of its cost begins.
+fn shading(tab: BrowserTab, side: Str) -> Text {
+  ["tint", "charged"]
+    .map(part => {
+      path = css("[aria-label='{side} rehearsal'] .{part}[d^=M]")
+      if tab.count(path) == 0 { return Text("none") }
+      Text((tab.attribute(path, "d") else panic("it has one")).cut(' ').0)
+    })
+    .join(" ")
+}
+
+test "choosing a section, in the table or in a chart, shades it in each chart that has it" {
+  play(() => {
+    tab = comparing(two_finished())
+    for (button, earlier, later) in [
+      ("Braiding in pictures", "M4 M4", "M7 M9"),
+      ("Toy model", "none none", "M4 M5"),
+      ("Shade the cost of 3, Results", "M10 M12", "M14 M16"),
+      ("Outlook", "M18 M18", "none none"),
+      ("Shade the cost of 4, Results", "M10 M12", "M14 M16"),
+      ("Motivation", "M0 none", "M0 none"),
+    ] {
+      tab.click(button)
+      expect shading(tab, "Earlier") == earlier and shading(tab, "Later") == later
+    }
+  })
+}
+
+test "no comparison is offered unless both are finished" {
+  (earlier_count, later_count, is_open) = each((8, 5, true), (8, 4, false), (4, 5, false))
+  play(() => {
+    anyons = two_drafts()
+    anyons.close_with(anyons.first, first_audience()[..earlier_count])
+    anyons.hear(anyons.second, second_audience()[..later_count])
+    if not is_open {
+      anyons.ann.send(closing(anyons.second, has_enough_reports: later_count == 5))
+    }
+
+    tab = anyons.ann.open_tab("/talks/{anyons.second}")
+    expect tab.is_visible("Rehearsal 2 of 2") and not tab.screen().contains("Compare")
+    expect comparing(anyons).count(css("figure, table")) == 0
+  })
+}
+
+fn delete(tab: BrowserTab, id: Str) {
+  tab.visit("/talks/{id}")
+  tab.click("Delete")
+  tab.click("Delete the talk")
+}
+
+test "a third, copied from the first, is compared with either, until they're deleted" {
+  set_time_limit(2m)
+  play(() => {
+    anyons = two_finished()
+    tab = anyons.ann.open_tab("/talks/{anyons.first}")
+    expect not tab.screen().contains("Compare")
+    tab.click("Rehearse again")
+    tab.type("Date", "2027-02-01")
+    tab.click("Save")
+    third = Text(tab.address().strip_prefix("/talks/") else panic("that's its screen"))
+    lost = Report { background: :outsider, stretches: spans([(4, 9)]) }
+    anyons.close_with(third, List.filled(4, Report { background: :outsider }) + [lost])
+    tab.reload()
+    expect tab.is_visible("Rehearsal 3 of 3")
+    tab.click("Compare with rehearsal 2")
+    with_second = tab.address()
+    expect rows(tab) == [
+      "Motivation 0.0 (0 of 5) 0.0 (0 of 5) 0.0",
+      "Braiding 1.2 (1 of 5) 1.0 (1 of 5) −0.2",
+      "Results 0.8 (2 of 5) 0.0 (0 of 5) −0.8",
+      "Outlook New 0.0 (0 of 5)",
+      "Toy model 0.4 (1 of 5) Cut",
+      "Whole talk 2.4 1.0 −1.4",
+    ]
+
+    tab.click("Compare with another")
+    tab.click("Rehearsal 1, Mar 1, 2027")
+    against_first = rows(tab)
+    expect against_first == [
+      "Motivation 0.0 (0 of 8) 0.0 (0 of 5) 0.0",
+      "Braiding 3.0 (4 of 8) 1.0 (1 of 5) −2.0",
+      "Results 0.6 (2 of 8) 0.0 (0 of 5) −0.6",
+      "Outlook 0.3 (1 of 8) 0.0 (0 of 5) −0.3",
+      "Whole talk 3.9 1.0 −2.9",
+    ]
+
+    delete(tab, anyons.second)
+    kill()
+    start([])
+    tab.visit("/talks/{third}")
+    expect tab.is_visible("Rehearsal 2 of 2")
+    tab.click("Compare with rehearsal 1")
+    with_first = tab.address()
+    expect rows(tab) == against_first
+    tab.visit(with_second)
+    expect tab.has_text(css("h1"), "That comparison isn't here.")
+
+    delete(tab, anyons.first)
+    tab.visit(with_first)
+    expect tab.has_text(css("h1"), "That comparison isn't here.")
+    tab.visit("/talks/{third}")
+    expect tab.count(css(".rehearsal-number")) == 0 and not tab.screen().contains("Compare")
+    expect tab.has_text(css("figcaption"), "“Braiding” lost 1 of 5 listeners, who missed 5 min")
+  })
+}
