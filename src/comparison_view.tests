@@ -3,11 +3,13 @@
 import test_tabs { BrowserTab, css }
 import server/scenarios { kill, start }
 import ../share/findings { first_audience, second_audience }
+import ../share/outline { sample_outline }
 import ../share/report { Report }
 import ../share/stretches { spans }
 import ./comparisons { Anyons, two_drafts, two_finished }
 import ./main { play }
 import ./stages { closing }
+import ./talks
 
 with scenarios, test_tabs
 
@@ -46,6 +48,49 @@ test "the second rehearsal is compared with the first, on a wide screen or a pho
         expect earlier.x == later.x and (earlier.width / 20.0 - later.width / 22.0).abs() < 0.01
       }
     }
+  })
+}
+
+test "the table switches to each group, without the counts of who got lost" {
+  play(() => {
+    tab = comparing(two_finished())
+    everyone = rows(tab)
+    expect tab.count(css(".alert")) == 0
+    tab.click("Outsiders")
+    expect rows(tab) == [
+      "Motivation 0.0 0.0 0.0",
+      "Toy model New 0.7",
+      "Braiding in pictures 4.8 2.0 −2.8",
+      "Results 0.4 0.7 +0.3",
+      "Outlook 0.0 Cut",
+      "Whole talk 5.2 3.3 −1.9",
+    ]
+
+    tab.click("Specialists")
+    expect rows(tab)[3..] == ["Results 1.0 1.0 0.0", "Outlook 0.7 Cut", "Whole talk 1.7 1.0 −0.7"]
+    tab.click("Everyone")
+    expect rows(tab) == everyone
+  })
+}
+
+test "with a lone specialist in one rehearsal, neither group is offered, and the screen says why" {
+  play(() => {
+    var reports = second_audience()
+    reports[1].background = :outsider
+    tab = comparing(two_finished(later_reports: reports))
+    expect tab.count(css(".segmented")) == 0 and rows(tab)[5] == "Whole talk 3.9 2.4 −1.5"
+    expect tab.has_text(css(".alert"), "since rehearsal 2 had a single person in one of them")
+  })
+}
+
+test "with no specialists in one rehearsal, only outsiders are offered" {
+  play(() => {
+    reports = second_audience().map(report => Report { ..report, background: :outsider })
+    tab = comparing(two_finished(later_reports: reports))
+    expect tab.texts(css(".segmented button")) == ["Everyone", "Outsiders"]
+    expect tab.is_visible("Specialists can't be compared, since rehearsal 2 had none.")
+    tab.click("Outsiders")
+    expect rows(tab)[5] == "Whole talk 5.2 2.4 −2.8"
   })
 }
 
@@ -90,6 +135,21 @@ test "no comparison is offered unless both are finished" {
     tab = anyons.ann.open_tab("/talks/{anyons.second}")
     expect tab.is_visible("Rehearsal 2 of 2") and not tab.screen().contains("Compare")
     expect comparing(anyons).count(css("figure, table")) == 0
+  })
+}
+
+test "a group that was chosen isn't carried to a comparison that doesn't offer it" {
+  play(() => {
+    anyons = two_finished(later_reports: List.filled(5, Report { background: :specialist }))
+    third = anyons.ann.send(Server.talks.rehearse_again(anyons.first, sample_outline()))
+    anyons.close_with(third, first_audience())
+    tab = anyons.ann.open_tab("/talks/{third}/compare/{anyons.first}")
+    tab.click("Outsiders")
+    tab.click("Outlook")
+    tab.click("Compare with another")
+    tab.click("Rehearsal 2, Mar 8, 2027")
+    expect tab.is_visible("Outsiders can't be compared, since rehearsal 2 had none.")
+    expect rows(tab)[5] == "Whole talk 0.0 3.9 +3.9" and tab.count(css(".tint")) == 0
   })
 }
 

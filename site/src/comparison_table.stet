@@ -3,6 +3,8 @@ import fields
 import extra/data_table
 import ../../share/comparison { Comparison, Figures, Pairing, Rehearsal, Row }
 import ../../share/costs { Cost }
+import ../../share/report { Background }
+import ./group_switch { GroupSwitch }
 
 // The cells are drawn from the comparison's row at this position.
 data Line { position: Size, title: Text }
@@ -11,7 +13,8 @@ Line is fields.Fields
 
 // `chosen` is the section that's shaded in the charts.
 pub view ComparisonTable(compared: Comparison, chosen: Pairing?, on.choose: Row) {
-  live rows = compared.rows(none)
+  var group: Background? = none
+  live rows = compared.rows(@group)
   live lines =
     List.filled_by(@rows.size, position => Line { position, title: @rows[position].title })
   live columns = [
@@ -27,9 +30,15 @@ pub view ComparisonTable(compared: Comparison, chosen: Pairing?, on.choose: Row)
     <hgroup>
       <h2>"What each section cost"</h2>
       <p>
-        "A cost is the minutes charged to a section, divided by the number of listeners. Under it is how many got lost there."
+        "A cost is the minutes charged to a section, divided by the number of "
+        if @group is some(background) {
+          "{background.name}s. Only theirs are counted."
+        } else {
+          "listeners. Under it is how many got lost there."
+        }
       </p>
     </hgroup>
+    <GroupSwitch compared={compared} group={edit @group}/>
     <data_table.Table table={@table} label="Costs" cards={false} class="comparison">
       view cell(line, field) {
         row = @rows.get(line.position) else return
