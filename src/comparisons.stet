@@ -66,3 +66,18 @@ export query get(user: User, db: State, id: Text, earlier_id: Text) -> Compariso
 
   Comparison { earlier: rehearsal(db, user, earlier_id), later }
 }
+
+// The latest finished rehearsal before this one, from which the editor takes its hints.
+export query latest_before(user: User, db: State, id: Text) -> Rehearsal? {
+  // A refusal would take the editor away, and the stopwatch with it. So no listener can cause one.
+  claim succeeds == (db.talks.row(id)?.speaker_id == user.id)
+  claim if succeeds {
+    access.finished_before(db, user, id) returns ids and match ids.last() {
+      some(latest_id) => result is some(sent) and is_own_rehearsal(sent, db, user, latest_id)
+      none => result is none
+    }
+  }
+
+  ids = access.finished_before(db, user, id)
+  rehearsal(db, user, try ids.last())
+}

@@ -4,7 +4,9 @@ import editing { Draft }
 import locale
 import router
 import widgets/toasts
+import ../../share/comparison { Rehearsal }
 import ../../share/outline { Outline }
+import ../../src/comparisons
 import ../../src/talks { OutlineToEdit }
 import ./layout { Shell }
 import ./outline_fields { OutlineFields, add_section }
@@ -55,6 +57,7 @@ view NewTalkScreen() at "/new" in Shell {
 
 view EditTalkScreen(id: Text) at "/talks/{id}/edit" in Shell {
   live saved = await Server.talks.outline_to_edit(id)
+  live earlier = await Server.comparisons.latest_before(id)
   live timing = timing_of(id)
 
   <title>"Edit your talk"</title>
@@ -63,12 +66,12 @@ view EditTalkScreen(id: Text) at "/talks/{id}/edit" in Shell {
     <a href="/">"Go to the talks"</a>
   } else {
     <hgroup><RehearsalNumber place={@saved.place}/><h1>"Edit your talk"</h1></hgroup>
-    <EditForm id={id} saved={@saved} timing={@timing}/>
+    <EditForm id={id} saved={@saved} earlier={@earlier} timing={@timing}/>
   }
 }
 
 // If the outline is fixed while the talk is being timed, this stays, and saves a copy instead.
-view EditForm(id: Str, saved: OutlineToEdit, timing: timing_of) {
+view EditForm(id: Str, saved: OutlineToEdit, earlier: Rehearsal?, timing: timing_of) {
   var draft = Draft.of(saved.outline)
 
   fn leave_for(talk_id: Str) {
@@ -96,6 +99,7 @@ view EditForm(id: Str, saved: OutlineToEdit, timing: timing_of) {
       timing={timing}
       is_fixed={saved.is_fixed}
       is_open={saved.is_open}
+      earlier={earlier}
     />
     <drafts.Autosave name="outline"/>
     if saved.is_fixed {

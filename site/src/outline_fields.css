@@ -16,10 +16,12 @@ fieldset:focus-visible { border-radius: 2px; outline-width: 1px; outline-offset:
 }
 .section-fields input { width: 100%; min-width: 0 }
 .section-fields > :global(.section-number) { margin-top: .2rem }
+.hint { grid-column: 2 / -1; margin-top: -.25rem }
 .unit { padding-inline-end: .35rem; color: var(--muted-foreground) }
 
 @media (max-width: 40rem) {
   .heading-fields { grid-template-columns: 1fr }
   .section-fields { grid-template-columns: minmax(0, 1fr) 4.75rem auto; gap: .25rem }
   .section-fields > :global(.section-number) { display: none }
+  .hint { grid-column: 1 / -1; margin-top: 0 }
 }

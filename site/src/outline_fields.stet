@@ -3,6 +3,8 @@ import editing { Draft }
 import icons { Icon }
 import extra/sortable { Sortable }
 import widgets/toasts
+import ../../share/comparison { Rehearsal }
+import ../../share/costs { cost_of }
 import ../../share/outline { Outline, Section, SectionMinutes, max_sections }
 import ./layout { Field }
 import ./stopwatch { Run, Stopwatch, timing_of }
@@ -18,11 +20,20 @@ pub fn add_section(edit outline: Draft<Outline>, id: Int) {
 
 fn id_of(section: Draft<Section>) -> Int { section.id.value() else panic("every row has an id") }
 
+// How a section did in an earlier rehearsal, or none if it wasn't in that.
+fn hint_from(earlier: Rehearsal, id: Int) -> Text? {
+  section = earlier.section(try earlier.outline.sections.find_where(it => it.id == id))
+  if section.listeners_lost == 0 { return "Lost nobody in rehearsal {earlier.number}" }
+  cost = cost_of(earlier.found, [section])
+  "Rank {section.rank} in rehearsal {earlier.number}, costing {cost} min a listener"
+}
+
 pub view OutlineFields(
   edit outline: Draft<Outline>,
   timing: timing_of,
   is_fixed: Bool = false,
   is_open: Bool = false,
+  earlier: Rehearsal? = none,  // which the hints come from
 ) {
   live ids = @outline.sections.map(section => id_of(section))
   live total = @outline.sections.sum(section => Int(section.minutes.value() else 0))
@@ -67,6 +78,7 @@ pub view OutlineFields(
           section={edit @outline.sections[position]}
           position={position}
           is_only={@ids.size == 1}
+          hint={if earlier is some(rehearsal) { hint_from(rehearsal, id) } else { none }}
           on.next={go_past(position)}
           on.remove={@outline.sections.retain(section => id_of(section) != id)}
         />
@@ -125,7 +137,14 @@ view TimingButton(edit outline: Draft<Outline>, timing: timing_of, is_fixed: Boo
   }
 }
 
-view SectionFields(edit section: Draft<Section>, position: Int, is_only: Bool, on.next, on.remove) {
+view SectionFields(
+  edit section: Draft<Section>,
+  position: Int,
+  is_only: Bool,
+  hint: Text?,
+  on.next,
+  on.remove,
+) {
   live name = "section {position + 1}"
 
   <div class="section-fields">
@@ -134,6 +153,7 @@ view SectionFields(edit section: Draft<Section>, position: Int, is_only: Bool, o
       <input
         id="section-{id_of(@section)}"
         aria-label="Title of {@name}"
+        aria-describedby={if hint is not none { "hint-{id_of(@section)}" }}
         placeholder={if position == 0 { "Motivation" }}
         value={edit @section.title}
         required
@@ -162,5 +182,8 @@ view SectionFields(edit section: Draft<Section>, position: Int, is_only: Bool, o
     >
       <Icon name={icons.x}/>
     </button>
+    if hint is some(text) {
+      <small id="hint-{id_of(@section)}" class="hint muted">{text}</small>
+    }
   </div>
 }
