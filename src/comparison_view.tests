@@ -6,6 +6,7 @@ import ../share/findings { first_audience, second_audience }
 import ../share/outline { sample_outline }
 import ../share/report { Report }
 import ../share/stretches { spans }
+import ./account { joined }
 import ./comparisons { Anyons, two_drafts, two_finished }
 import ./main { play }
 import ./stages { closing }
@@ -212,5 +213,16 @@ test "a third, copied from the first, is compared with either, until they're del
     tab.visit("/talks/{third}")
     expect tab.count(css(".rehearsal-number")) == 0 and not tab.screen().contains("Compare")
     expect tab.has_text(css("figcaption"), "“Braiding” lost 1 of 5 listeners, who missed 5 min")
+  })
+}
+
+test "a newcomer can see a comparison in the example" {
+  play(() => {
+    tab = joined("ann").open_tab("/example")
+    tab.click("Compare with rehearsal 1")
+    listed = rows(tab)
+    expect listed.size == 10 and listed[8] == "The braid group 2.6 (2 of 8) Cut"
+    expect listed[1] == "The quantum Hall effect New 0.2 (1 of 12)"
+    expect listed[2] == "Chern–Simons action 9.8 (5 of 8) 5.2 (5 of 12) −4.6"
   })
 }
