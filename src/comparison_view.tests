@@ -1,9 +1,10 @@
 // Scenes that read back a comparison. The answers are worked out by hand, from `first_audience` and
 // `second_audience`.
+import calls { Edit }
 import test_tabs { BrowserTab, css }
 import server/scenarios { kill, start }
 import ../share/findings { first_audience, second_audience }
-import ../share/outline { sample_outline }
+import ../share/outline { Outline, Section, Sections, Title, sample_outline }
 import ../share/report { Report }
 import ../share/stretches { spans }
 import ./account { joined }
@@ -224,5 +225,32 @@ test "a newcomer can see a comparison in the example" {
     expect listed.size == 10 and listed[8] == "The braid group 2.6 (2 of 8) Cut"
     expect listed[1] == "The quantum Hall effect New 0.2 (1 of 12)"
     expect listed[2] == "Chern–Simons action 9.8 (5 of 8) 5.2 (5 of 12) −4.6"
+  })
+}
+
+test "the largest table fits a phone, and can be read to its last row" {
+  set_time_limit(2m)
+  play(() => {
+    anyons = two_drafts()
+    for number, id in [anyons.first[..], anyons.second[..]] {
+      sections = List.filled_by(40, position => Section {
+        id: 40 * number + position,
+        title: Title("ψ".repeat(if position == 0 { 160 } else { 5 })),
+        minutes: if number == 0 { 4 } else { 1 },
+      })
+
+      saved = anyons.ann.send(Server.talks.get(id)).outline
+      _ = anyons.ann.send(Server.talks.update(id, Edit.of(saved, Outline {
+        ..saved,
+        sections: Sections(sections),
+      })))
+
+      anyons.close_with(id, first_audience())
+    }
+
+    tab = comparing(anyons)
+    tab.resize(320, 800)
+    expect not tab.overflows_horizontally(css("html, .comparison"))
+    expect rows(tab).size == 81 and rows(tab)[80] == "Whole talk 3.9 3.9 0.0"
   })
 }

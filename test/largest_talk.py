@@ -1,7 +1,8 @@
 #!/usr/bin/env python3
 # Takes the largest talk through the built server: 40 sections and 180 minutes, with reports that
-# each have as many stretches as there's room for. It then kills the server, and reads the findings
-# from a new one, which has no open joining.
+# each have as many stretches as there's room for. It's given twice, at the two ends of the longest
+# series. The script then kills the server, and reads the findings and the comparison from a new one,
+# which has no open joining.
 import json
 import os
 import re
@@ -13,6 +14,7 @@ import urllib.request
 URL = os.environ["URL"]
 LISTENERS = 6
 SECTIONS = [{"id": n, "title": "ψ" * 160, "minutes": 4 + n % 2} for n in range(40)]
+OUTLINE = {"title": "ψ" * 160, "date": "2027-03-01", "sections": SECTIONS}
 
 
 def wait_for(find):
@@ -52,21 +54,17 @@ class Person:
         return json.load(self.browser.open(request, timeout=30))
 
 
-def give_talk(speaker, folder):
-    outline = {"title": "ψ" * 160, "date": "2027-03-01", "sections": SECTIONS}
-    talk = speaker.call("talks/create", outline=outline)
+def give_talk(speaker, talk, listeners):
     speaker.call("stages/open", id=talk)
 
     # Everyone misses each even minute, and says so twenty times over.
     stretches = [{"from": minute, "to": minute + 1} for minute in range(0, 180, 2)] * 20
-    for number in range(LISTENERS):
+    for number, listener in enumerate(listeners):
         report = {"background": ["specialist", "outsider"][number % 2], "stretches": stretches}
-        listener = Person(f"listener{number}", folder)
         saved = listener.call("reports/send", id=talk, sections=SECTIONS, change={"now": report})
         assert len(saved["stretches"]) == 90, saved
 
     speaker.call("stages/close", seen={"id": talk, "stage": "open", "has_enough_reports": True})
-    return talk
 
 
 with tempfile.TemporaryDirectory() as folder:
@@ -74,12 +72,20 @@ with tempfile.TemporaryDirectory() as folder:
     try:
         wait_until_up()
         speaker = Person("speaker", folder)
-        talk = give_talk(speaker, folder)
+        listeners = [Person(f"listener{number}", folder) for number in range(LISTENERS)]
+        talk = last = speaker.call("talks/create", outline=OUTLINE)
+        for _ in range(299):
+            last = speaker.call("talks/rehearse_again", id=last, outline=OUTLINE)
+        give_talk(speaker, talk, listeners)
+        give_talk(speaker, last, listeners)
         server.kill()
         server.wait()
         server = start(folder)
         wait_until_up()
         found = speaker.call("results/get", id=talk)
+        compared = speaker.call("comparisons/get", id=last, earlier_id=talk)
+        for_hints = speaker.call("comparisons/latest_before", id=last)
+        listed = speaker.call("talks/overview")["mine"]
     finally:
         server.kill()
         server.wait()
@@ -90,3 +96,7 @@ assert found["groups"]["outsiders"]["following"] == [0, LISTENERS // 2] * 90
 # A section of five minutes has three even ones if it starts on one, as every other one does.
 assert [section["minutes_missed"] for section in found["ranking"]] == [3 * LISTENERS] * 10 + [2 * LISTENERS] * 30
 assert [section["position"] for section in found["ranking"][:10]] == list(range(1, 40, 4))
+
+assert compared["earlier"] == for_hints == {"number": 1, "outline": OUTLINE, "found": found}
+assert compared["later"] == {"number": 300, "outline": OUTLINE, "found": found}
+assert [talk["place"] for talk in listed] == [{"number": 300 - n, "count": 300} for n in range(300)]
