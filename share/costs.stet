@@ -6,11 +6,14 @@ import ./report { Background }
 // Minutes missed for each listener.
 pub type Cost = Decimal(1)
 
+// Whether it's the nearest tenth to `minutes / listeners`, with a half going up.
+spec fn is_rounded(cost: Cost, minutes: Int, listeners: Int) -> Bool {
+  (2 * cost.units - 1) * listeners <= 20 * minutes < (2 * cost.units + 1) * listeners
+}
+
 fn cost_each(minutes: Int, listeners: Int) -> Cost {
   require minutes >= 0 and listeners > 0
-
-  // It's the nearest tenth, and a half goes up.
-  claim (2 * result.units - 1) * listeners <= 20 * minutes < (2 * result.units + 1) * listeners
+  claim is_rounded(result, minutes, listeners)
 
   Cost.units((20 * minutes + listeners) / (2 * listeners))
 }
@@ -34,6 +37,9 @@ fn minutes_missed(section: SectionFindings, group: Background?) -> Int {
 
 // What some sections cost together, which is rounded only once.
 pub fn cost_of(found: Findings, sections: [SectionFindings], group: Background? = none) -> Cost {
+  spec all = sections.sum(section => section.minutes_missed)
+  claim if group is none { is_rounded(result, all, found.everyone.listeners) }
+
   listeners = size_of(found, group) else panic("only a group that has a curve is asked about")
   cost_each(sections.sum(section => minutes_missed(section, group)), listeners)
 }

@@ -92,6 +92,20 @@ pub fn back_in(sections: [Section], position: Size, reports: [Report]) -> Int {
   reports.count(report => report.stretches.any(it => section_at(sections, it.to) == position))
 }
 
+fn is_awaited_in(sections: [Section], position: Size, report: Report) -> Bool {
+  require position < sections.size
+  claim result == could_come_back_in(sections, position, report)
+
+  (start, end) = (start_of(sections, position), start_of(sections, position + 1))
+  stretch =
+    report.stretches.first_where(it => it.from + 1 < end and start <= it.to) else return false
+
+  // This is the first of the section's minutes in which they could have come back.
+  spec minute = max(start, stretch.from + 1)
+  prove is_in(sections, position, minute) and is_lost(report.stretches, minute - 1)
+  true
+}
+
 // How many listeners a section had the chance to bring back.
 pub fn awaited_in(sections: [Section], position: Size, reports: [Report]) -> Int {
   require position < sections.size
@@ -100,8 +114,7 @@ pub fn awaited_in(sections: [Section], position: Size, reports: [Report]) -> Int
   // So the speaker is never told that 6 of 5 came back.
   claim result >= reports.count(report => comes_back_in(sections, position, report))
 
-  (start, end) = (start_of(sections, position), start_of(sections, position + 1))
-  reports.count(report => report.stretches.any(it => it.from + 1 < end and start <= it.to))
+  reports.count(report => is_awaited_in(sections, position, report))
 }
 
 // A section gets the credit only for a minute that was followed right after one that was missed,

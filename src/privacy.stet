@@ -1,9 +1,10 @@
-// Proves that the queries about a talk don't give a report away, by comparing their replies before
-// and after it's changed. Nothing calls this code.
+// Proves that the queries about a talk don't give a report or a series away, by comparing their
+// replies before and after it's changed. Nothing calls this code.
 import server/backend { User }
 import ../share/findings
+import ./comparisons
 import ./results
-import ./state { SavedReport, State }
+import ./state { SavedReport, State, Talk }
 import ./talks
 
 // A refusal can give a secret away too.
@@ -71,4 +72,51 @@ pub proof fn findings_hide_senders(a: State, b: State, user: User, id: Text) {
       and a.talks.row(id) is some(talk) {
     findings.order_is_ignored(talk.outline.sections, a.reports_on(id), b.reports_on(id))
   }
+}
+
+// Anyone but its speaker gets just the refusal that they'd get for a talk's outline, whatever else
+// is in its series.
+pub fn comparisons_tell_others_nothing(
+  db: State,
+  user: User,
+  id: Text,
+  earlier_id: Text,
+) -> ProofOnly<Bool> fails nothing {
+  claim result
+
+  if db.talks.get(id)?.speaker_id == user.id { return proof_only(true) }
+  :refused(usual) = outcome(() => talks.outline_to_edit(user, db, id)) else return proof_only(false)
+  compared = outcome(() => comparisons.get(user, db, id, earlier_id))
+  choices = outcome(() => comparisons.choices(user, db, id))
+  hints = outcome(() => comparisons.latest_before(user, db, id))
+  proof_only(
+    identical(compared, :refused(usual))
+      and identical(choices, :refused(usual))
+      and identical(hints, :refused(usual))
+  )
+}
+
+// Nor can they tell when someone else adds a draft, to any series or to none.
+pub fn talk_hides_new_rehearsal(
+  edit db: State,
+  user: User,
+  id: Text,
+  draft_id: Text,
+  draft: Talk,
+) -> ProofOnly<Bool> fails nothing {
+  claim result
+
+  if db.talks.has(draft_id)
+      or draft.stage is not :draft
+      or draft.speaker_id == user.id
+      or db.talks.get(id)?.speaker_id == user.id {
+    return proof_only(true)
+  }
+
+  talk = outcome(() => talks.get(user, db, id))
+  outline = outcome(() => talks.outline_to_edit(user, db, id))
+  db.talks.put(draft_id, draft)
+  talk_after = outcome(() => talks.get(user, db, id))
+  outline_after = outcome(() => talks.outline_to_edit(user, db, id))
+  proof_only(identical(talk, talk_after) and identical(outline, outline_after))
 }
