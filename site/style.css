@@ -27,7 +27,7 @@ h2 { font: 600 1.3rem/1.25 var(--font-heading) }
 .sign-in-again::backdrop { background: var(--background) }
 fieldset[name=code] { display: contents }
 
-.rehearsal-number { color: var(--primary-text); font-size: .875rem; font-weight: 600 }
+.rehearsal-number { margin: 0; color: var(--primary-text); font-size: .875rem; font-weight: 600 }
 .section-number {
   display: inline-grid;
   place-items: center;
