@@ -59,7 +59,7 @@ Series
 - An unsent report, an unsaved outline or a running stopwatch is kept on the device through a reload, until its author signs out.
 - If the sections change under a listener's unsent marks, even while they're away from the page, their report is refused once, and they're asked to check it.
 - Withdrawing a report clears its form, with any changes that weren't saved.
-- A chart leaves out a section's number or its starting minute only where that would crowd another.
+- Where a chart is too narrow for every section's number and starting minute, it shows some of each, spread along the talk.
 - "Rehearse again" and "Keep as a new draft" add a rehearsal to the end of that talk's series. Any other talk starts a series of its own, as does each that was saved before there were series. Each rehearsal has its own reports, and counts toward the quotas.
 - Where a series has several rehearsals, the speaker sees "Rehearsal 2 of 3", in the order that they were added, whatever their dates or stages. Deleting one renumbers the rest, which stay linked.
 - A section stays the same section when it's renamed, moved or retimed. One that's added is new, even under a removed one's title.

@@ -10,8 +10,8 @@ import ./comparisons { Anyons, two_drafts, two_finished }
 import ./main { play }
 import ./reports { reporting }
 import ./results { finished_talk }
-import ./talks
 import ./stages
+import ./talks
 
 with scenarios, test_tabs
 
