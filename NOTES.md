@@ -1,7 +1,7 @@
 # Notes
 
 ## Open questions about the spec
-None.
+- Should "I wasn't there" take a report back from a *closed* talk? The ticket says that the report goes, but reports only change while a talk is open. Otherwise its speaker could compare the curves before and after, and see that one report, or be left with four. So for now the talk is cleared away and the report stays, and the listener is told so before they agree.
 
 ## Rules that must always hold
 A *speaker* is whoever added a talk, and everyone else who is signed in is a *listener* to it. A *visitor*, who isn't signed in, sees no talk. *Staff* and *admins* look after accounts, and to a talk they're listeners like anyone else.
@@ -16,7 +16,7 @@ Talks
 - A talk's outline doesn't change while it has reports.
 - A running stopwatch is never lost because of something that a listener did, and nor are its times before they're saved.
 - A talk that was closed with at least five reports never reopens, so nobody can compare the curves before and after one more person reports.
-- Deleting a talk deletes its reports.
+- Deleting a talk deletes its reports, and the record of who wasn't there.
 
 Reports
 - A listener has at most one report on a talk, and only they can send, change or withdraw it.
@@ -25,6 +25,11 @@ Reports
 - Every stretch lies within the talk.
 - A listener's touching or overlapping stretches are joined, and no minute is gained or lost by that.
 - Only its listener sees a report, or learns that they sent one.
+
+Talks that someone wasn't at
+- Only the person themselves can say that they weren't at a talk, undo it, or learn that they said it. A speaker can't say it of their own talk.
+- A talk that someone has cleared away is in none of their lists until they undo it or report on it.
+- Clearing a talk away never takes a report back unless its listener was asked about that report, and agreed.
 
 Findings
 - Only the speaker sees the curves, and only after closing the talk with at least five reports. Until then they see just how many reports there are.
@@ -47,8 +52,11 @@ Series
 - A talk's date is only a label. Reports are taken from when the speaker opens the talk until they close it.
 - A talk can be closed with fewer than five reports, which shows no curves, and reopened to collect more.
 - The speaker sees the count of reports rise, since they need it to know when to close.
-- Everyone who is signed in sees the open talks. If over 100 are waiting for their report, the 100 that were added last are listed, and the others' links still work. A closed one is listed only for its speaker and those who reported, though its link still works.
+- Everyone who is signed in sees the open talks, apart from those that they've cleared away. If over 100 are waiting for their report, the 100 that were added last are listed, and the others' links still work. A closed one is listed only for its speaker and those who reported, though its link still works.
 - While a speaker is disabled, their open talks aren't listed as waiting for anyone's report, and use none of the 100 places. Their links and reports still work, and they stay listed for those who have reported.
+- "I wasn't there", on a listener's card or screen for a talk, clears that one talk away on all their devices, and frees its place among the 100. Nothing that the speaker does brings it back, though a new rehearsal is listed as usual. It isn't a report, and saying it twice is the same as once.
+- If they've reported on it, they're asked first. On an open talk the report is taken back for good. On a closed one it stays and counts, and if the talk reopens they can withdraw it from its link. If the report has come or changed since their screen was drawn, or its talk has closed or reopened, they're refused and nothing changes.
+- A cleared talk's link still works. Its screen says "You said that you weren't there", and "I was there" undoes that. So does sending a report, or saving changes to one.
 - A report with no stretches says "I followed all of it", and counts toward the five.
 - A listener can give each stretch a reason, from a fixed list, since free text would give its author away. A joined stretch keeps the earliest reason that was given in it.
 - A section brings someone back if the first minute that they followed again is in it, even if they got lost in that same section. A stretch that runs to the end credits no section.
@@ -58,7 +66,7 @@ Series
 - Sections that cost the same share a rank, and are listed in the talk's order. Those that lost nobody aren't listed.
 - An unsent report, an unsaved outline or a running stopwatch is kept on the device through a reload, until its author signs out.
 - If the sections change under a listener's unsent marks, even while they're away from the page, their report is refused once, and they're asked to check it.
-- Withdrawing a report clears its form, with any changes that weren't saved.
+- Withdrawing a report, or taking it back by "I wasn't there", clears its form on that device, with any changes that weren't saved. Someone who has sent no report isn't asked, so their unsent marks are kept.
 - Where a chart is too narrow for every section's number and starting minute, it shows some of each, spread along the talk.
 - "Rehearse again" and "Keep as a new draft" add a rehearsal to the end of that talk's series. Any other talk starts a series of its own, as does each that was saved before there were series. Each rehearsal has its own reports, and counts toward the quotas.
 - Where a series has several rehearsals, the speaker sees "Rehearsal 2 of 3", in the order that they were added, whatever their dates or stages. Deleting one renumbers the rest, which stay linked.
