@@ -53,6 +53,16 @@ test "the second rehearsal is compared with the first, on a wide screen or a pho
   })
 }
 
+test "the way back to the talk has an icon, as the talk's other buttons do" {
+  play(() => {
+    anyons = two_finished()
+    tab = comparing(anyons)
+    expect tab.count(css("a[href='/talks/{anyons.second}'] > svg")) == 1
+    tab.click("Back to the talk")
+    expect tab.address() == "/talks/{anyons.second}"
+  })
+}
+
 test "the table switches to each group, without the counts of who got lost" {
   play(() => {
     tab = comparing(two_finished())
