@@ -51,19 +51,23 @@ pub fn own_talk_ids(db: State, user: User) -> List<Text> {
   db.talks.all_with_key(it => it.speaker, user.id).keys()
 }
 
-// The open talks that are waiting for this user's report, apart from those of disabled speakers. If
-// there are too many, it's those that were added last, since a speaker can give a talk any date.
+// The open talks that are waiting for this user's report, apart from those of disabled speakers and
+// those that they've cleared away. If there are too many, it's those that were added last, since a
+// speaker can give a talk any date.
 pub fn waiting_talk_ids(db: State, accounts: Members, user: User) -> List<Text> {
   claim result.size <= max_waiting_talks
   claim every id in result {
     db.talks.row(id) is some(talk) and accounts.get(talk.speaker_id)?.disabled != true
   }
 
+  claim every id in result { db.absences.row((id, user.id)) is none }
+
   var ids = List<Text>()
   for row in db.talks.all_by(it => it.open_by_id).reversed() {
     if ids.size == max_waiting_talks { break }
     (id, talk) = (row.key(), row.value())
     if is_speaker(user, talk) or db.reports.has((id, user.id)) { continue }
+    if has_cleared_away(db, user, id) { continue }
     if accounts.get(talk.speaker_id)?.disabled != true { ids.push(id) }
   }
 
@@ -96,9 +100,32 @@ pub fn own_report(db: State, user: User, talk_id: Str) -> Report? {
   saved.read(private_rows.read_as(user.id))?.report
 }
 
-// The talks that the user has reported on.
+// The talks that the user has reported on. A closed one can be cleared away and keep its report.
 pub fn reported_talk_ids(db: State, user: User) -> List<Text> {
-  db.reports.all_with_key(it => it.listener, user.id).keys().map(key => key.0)
+  claim every id in result { db.absences.row((id, user.id)) is none }
+
+  ids = db.reports.all_with_key(it => it.listener, user.id).keys().map(key => key.0)
+  ids.filter(id => not has_cleared_away(db, user, id))
+}
+
+// ## Absences
+
+// Whether it's someone else's talk, and has been opened.
+pub spec fn is_listener(db: State, user: User, id: Str) -> Bool {
+  db.talks.row(id) is some(saved) and saved.speaker_id != user.id and saved.stage != :draft
+}
+
+pub fn talk_to_clear_away(db: State, user: User, id: Str) -> Talk {
+  claim succeeds == is_listener(db, user, id)
+
+  talk = visible_talk(db, user, id)
+  if is_speaker(user, talk) { fail calls.forbidden("You can't say that of your own talk.") }
+  talk
+}
+
+// Read absences only through this, so that nobody learns of another's.
+pub fn has_cleared_away(db: State, user: User, talk_id: Str) -> Bool {
+  db.absences.has((talk_id, user.id))
 }
 
 // ## Findings

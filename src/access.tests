@@ -1,8 +1,9 @@
-import calls { Seen }
+import calls { Edit, Seen }
 import server/access_test { Customer }
 import server/scenarios { TestClient, anonymous }
 import server/two_worlds
 import ../share/outline { Title, sample_outline }
+import ./absences { clearing }
 import ./account { joined, signed_in }
 import ./comparisons
 import ./main { play }
@@ -20,9 +21,10 @@ test "each route keeps users apart" with scenarios {
     :shared("/_calls/account/join"),
     :shared("/_calls/reset/*"),
     :grants_access("/_calls/stages/open"),
-    :shared_reply("/_calls/talks/overview"),   // It lists everyone's open talks.
-    :shared("/_calls/talks/get"),              // Anyone may read a talk that has been opened.
-    :shared_input("/_calls/reports/*", "id"),  // Anyone may report on an open talk.
+    :shared_reply("/_calls/talks/overview"),         // It lists everyone's open talks.
+    :shared("/_calls/talks/get"),                    // Anyone may read a talk that has been opened.
+    :shared_input("/_calls/reports/*", "id"),        // Anyone may report on an open talk.
+    :shared_input("/_calls/absences/*", "talk_id"),  // Or say that they weren't at it.
   ])
 }
 
@@ -99,6 +101,8 @@ fn use_talks(speaker: TestClient, listener: TestClient, name: Str) {
   id = opened_talk(speaker, title)
   report = listener.send(reporting(id, :outsider, [(3, 6)]))
   listener.send(Server.reports.withdraw(id, Seen.of(report)))
+  listener.send(clearing(id))
+  listener.send(Server.absences.undo(id))
   audience = audience_of(id, 5, prefix: "{name}-")
   speaker.send(closing(id))
   _ = speaker.send(Server.results.get(id))
@@ -111,6 +115,9 @@ fn use_talks(speaker: TestClient, listener: TestClient, name: Str) {
   _ = listener.send(reporting(opened_talk(speaker, title), :outsider, [(3, 6)]))
 
   spare = opened_talk(speaker, title)
+  _ = speaker.send(
+    Server.talks.update(spare, Edit.of(sample_outline(title), sample_outline(title)))
+  )
   speaker.send(closing(spare, has_enough_reports: false))
   closed = Standing { id: spare, stage: :closed, has_enough_reports: false }
   speaker.send(Server.stages.delete(Seen.of(closed)))

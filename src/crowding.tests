@@ -4,6 +4,7 @@ import tasks
 import test_tabs { css }
 import server/scenarios { TestClient, wait }
 import ../share/outline { Title, sample_outline }
+import ./absences { clearing }
 import ./account { joined, signed_in }
 import ./main { play }
 import ./people { id_of }
@@ -57,6 +58,21 @@ test "a disabled speaker's talks use none of the list's places" {
 
     admin.send(Server.people.set_disabled(id_of(admin, "eve4"), true))
     expect waiting_for(bo) == List.filled(99, Text("Junk")) + ["Anyons"]
+  })
+}
+
+test "a talk that's cleared away uses none of that listener's places" {
+  play(() => {
+    (ann, bo, cy) = (joined("ann"), joined("bo"), joined("cy"))
+    _ = opened_talk(ann)
+    _ = opened_talk(ann, title: "Magnons")
+    for number, count in [20, 20, 20, 20, 19] { try_to_open(joined("eve{number}"), count) }
+    expect waiting_for(bo) == List.filled(99, Text("Junk")) + ["Magnons"]
+    before = cy.send(Server.talks.overview())
+
+    bo.send(clearing(before.to_report_on[40].id))
+    expect waiting_for(bo) == List.filled(98, Text("Junk")) + ["Magnons", "Anyons"]
+    expect cy.send(Server.talks.overview()) == before
   })
 }
 

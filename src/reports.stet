@@ -37,6 +37,12 @@ export mutation send(
       and identical(db.talks, (old db).talks)
   }
 
+  // Whoever reports was there after all.
+  claim if succeeds {
+    db.absences.row((id, user.id)) is none
+      and db.absences.differs_only_at((old db).absences, (id, user.id))
+  }
+
   outline = access.talk_to_report_on(db, user, id).outline
   Seen.of(unlinked(sections.value)).check_unchanged(
     unlinked(outline.sections),
@@ -51,6 +57,7 @@ export mutation send(
   }
 
   db.reports.put((id, user.id), Private(user.id, Submission { report }))
+  db.absences.remove((id, user.id))
   report
 }
 
@@ -63,6 +70,7 @@ export mutation withdraw(user: User, edit db: State, id: Text, seen: Seen<Report
   claim if succeeds {
     db.reports.row((id, user.id)) is none
       and db.reports.differs_only_at((old db).reports, (id, user.id))
+      and identical(db.absences, (old db).absences)
   }
 
   _ = access.talk_to_report_on(db, user, id)

@@ -80,8 +80,14 @@ export mutation delete(user: User, edit db: State, seen: Seen<Standing>) {
     key.0 == seen.value.id or identical(db.reports.row(key), (old db).reports.row(key))
   }
 
+  // Nor does one come back for someone who cleared it away.
+  claim every key: ReportKey {
+    key.0 == seen.value.id or db.absences.row(key) == (old db).absences.row(key)
+  }
+
   _ = talk_as_seen(db, user, seen)
   id = seen.value.id
   _ = db.reports.remove_range(:under(id))
+  _ = db.absences.remove_range(:under(id))
   db.talks.remove(id)
 }

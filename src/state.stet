@@ -68,11 +68,15 @@ pub ReportIndexes is store.Indexes<ReportKey, SavedReport> {
   fn add_keys(edit self, _key: ReportKey, report: SavedReport) { @listener.add(report.owner) }
 }
 
+// Says that a listener wasn't at a talk. Its key has all that there is to know.
+pub data Absence {}
+
 pub type State {
   // By user id. Show these to others, and not email addresses.
   pub names: store.Table<Text, UserName> = store.Table(),
   pub talks: Talks = store.Table(),  // by id
   pub reports: store.Table<ReportKey, SavedReport, store.InMemory, ReportIndexes> = store.Table(),
+  pub absences: store.Table<ReportKey, Absence> = store.Table(),
 }
 
 pub fn State.report_count(self, talk_id: Str) -> Int { @reports.count_under(talk_id) }
@@ -136,7 +140,7 @@ pub State is saved_state.Stored {
   // nothing is saved. state.tests breaks each of them on purpose.
   fn rules(before: State, after: State, edit tx: saved_state.Tx) {
     // A new table won't compile until it's listed here. Give it a rule, or write `name: _`.
-    State { names, talks, reports } = after
+    State { names, talks, reports, absences } = after
 
     only_own_name = names.all_changes(before.names, (member_id, _, _) => member_id == tx.user_id)
     tx.guard_rule(
@@ -236,5 +240,27 @@ pub State is saved_state.Stored {
     )
     kept_none_left = tx.keeps_rule("deleting a talk deletes its reports", none_left_behind)
     proved require kept_none_left
+
+    // As with reports, the one exception is that they go with a talk that's deleted.
+    only_own_absences = absences.all_changes(before.absences, (key, _, absence) => {
+      (talk_id, listener_id) = key
+      talk = talks.get(talk_id) else return absence is none
+      listener_id == tx.user_id and listener_id != talk.speaker_id
+    })
+
+    kept_own_absences = tx.keeps_rule(
+      "only a listener can say that they weren't at a talk, or undo that",
+      only_own_absences,
+    )
+    proved require kept_own_absences
+
+    no_absences_left = talks.all_changes(
+      before.talks,
+      (id, _, talk) => talk is not none or absences.count_under(id) == 0,
+    )
+
+    kept_no_absences_left =
+      tx.keeps_rule("deleting a talk deletes the record of who wasn't there", no_absences_left)
+    proved require kept_no_absences_left
   }
 }

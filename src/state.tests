@@ -139,3 +139,27 @@ test "a talk that was closed with enough reports never reopens" {
     db => db.talks.put("talk", talk_by("ann", each(:open, :draft))),
   )
 }
+
+fn with_bo_absent() -> State {
+  var current = with_talk(:open)
+  current.absences.insert(("talk", "bo"), Absence {})
+  current
+}
+
+test "only a listener can say that they weren't at a talk, or undo that" {
+  (before, role) = (with_bo_absent(), each(0, Role.admin.rank()))
+  expect is_allowed(before, "cy", db => db.absences.put(("talk", "cy"), Absence {}))
+  expect is_allowed(before, "bo", db => db.absences.remove(("talk", "bo")))
+  expect not is_allowed(before, "di", role, db => db.absences.put(("talk", "cy"), Absence {}))
+  expect not is_allowed(before, each("ann", "cy"), role, db => db.absences.remove(("talk", "bo")))
+  expect not is_allowed(before, "ann", db => db.absences.put(("talk", "ann"), Absence {}))
+  expect not is_allowed(before, "bo", db => db.absences.put(("missing", "bo"), Absence {}))
+}
+
+test "deleting a talk deletes the record of who wasn't there" {
+  expect not is_allowed(with_bo_absent(), "ann", db => db.talks.remove("talk"))
+  expect is_allowed(with_bo_absent(), "ann", db => {
+    db.talks.remove("talk")
+    db.absences.remove(("talk", "bo"))
+  })
+}

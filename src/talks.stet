@@ -23,7 +23,8 @@ pub data Talk {
   speaker: Text,
   stage: Stage,
   my_part: Part,
-  place: Place?,  // in its series, which only its speaker is told
+  place: Place?,          // in its series, which only its speaker is told
+  is_cleared_away: Bool,  // by this user, who said that they weren't there
 }
 
 pub data Overview { mine: List<Talk>, to_report_on: List<Talk>, reported_on: List<Talk> }
@@ -49,6 +50,7 @@ fn shown(db: State, user: User, id: Str) -> Talk {
       :listener(access.own_report(db, user, id))
     },
     place: if is_speaker { series.place_of(db.talks, id) } else { none },
+    is_cleared_away: access.has_cleared_away(db, user, id),
   }
 }
 
@@ -98,6 +100,10 @@ export query get(user: User, db: State, id: Text) -> Talk {
     result.place == series.place_of(db.talks, id)
   }
 
+  claim if succeeds {
+    result.is_cleared_away == (db.absences.row((id, user.id)) is not none)
+  }
+
   shown(db, user, id)
 }
 
@@ -119,6 +125,14 @@ fn overview_of(db: State, accounts: Members, user: User) -> Overview {
     are_visible(db, user, result.mine)
       and are_visible(db, user, result.to_report_on)
       and are_visible(db, user, result.reported_on)
+  }
+
+  claim if succeeds {
+    every talk in result.to_report_on { db.absences.row((talk.id, user.id)) is none }
+  }
+
+  claim if succeeds {
+    every talk in result.reported_on { db.absences.row((talk.id, user.id)) is none }
   }
 
   Overview {

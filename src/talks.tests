@@ -50,7 +50,7 @@ test "a draft looks to everyone else like a talk that doesn't exist" {
 }
 
 // The titles in each of someone's three lists.
-fn listed_for(person: TestClient) -> (Text, Text, Text) {
+pub fn listed_for(person: TestClient) -> (Text, Text, Text) {
   Overview { mine, to_report_on, reported_on } = person.send(Server.talks.overview())
   (titles_of(mine), titles_of(to_report_on), titles_of(reported_on))
 }

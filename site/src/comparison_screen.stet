@@ -29,7 +29,9 @@ view ComparisonScreen(id: Text, earlier_id: Text) at "/talks/{id}/compare/{earli
           }
         </menus.Menu>
       }
-      <a class="button ghost" href="/talks/{id}"><Icon name={icons.arrow_left}/>"Back to the talk"</a>
+      <a class="button ghost" href="/talks/{id}">
+        <Icon name={icons.arrow_left}/>"Back to the talk"
+      </a>
     </div>
   </header>
   <ComparisonView compared={@compared}/>
