@@ -13,9 +13,9 @@ import ./talks
 
 with scenarios, test_tabs
 
-fn cell(minute: Int) -> Text { "Lost from minute {minute} to {minute + 1}" }
+pub fn cell(minute: Int) -> Text { "Lost from minute {minute} to {minute + 1}" }
 
-fn marked_minutes(tab: BrowserTab) -> List<Int> {
+pub fn marked_minutes(tab: BrowserTab) -> List<Int> {
   List
     .filled_by(20, minute => minute)
     .filter(minute => tab.attribute(cell(minute), "aria-pressed") == "true")

@@ -9,11 +9,14 @@ h2 { margin-bottom: .75rem }
   list-style: none;
 }
 
-/* The title's link covers the whole card. */
+/* The title's link covers the whole card, apart from its button. */
 .card { position: relative; display: flex; flex-direction: column; gap: .4rem; margin: 0 }
 .card:hover { border-color: var(--ring) }
 .card a { color: inherit; text-decoration: none }
 .card a::after { content: ""; position: absolute; inset: 0 }
+.card .row { flex-wrap: nowrap }
+.card .status { flex: 1; white-space: normal }
+.card button { position: relative; flex: none }
 .card h3 { margin: 0; font: 600 1.25rem/1.25 var(--font-heading) }
 .card p { margin: 0; font-size: .875rem }
 

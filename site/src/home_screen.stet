@@ -3,6 +3,7 @@ import icons { Icon }
 import ../../share/quotas { max_waiting_talks }
 import ../../share/report { min_reports }
 import ../../src/talks { Talk }
+import ./absence { ClearAwayButton }
 import ./layout { Shell }
 import ./talk_parts { RehearsalNumber, byline }
 
@@ -51,7 +52,7 @@ view TalkCards(talks: [Talk], children: view()) {
 
 view TalkCard(talk: Talk) {
   <li class="card">
-    <h3><a href="/talks/{talk.id}">{talk.outline.title}</a></h3>
+    <h3 id="title-{talk.id}"><a href="/talks/{talk.id}">{talk.outline.title}</a></h3>
     <RehearsalNumber place={talk.place}/>
     <p class="muted">{byline(talk)}</p>
     <div class="strip" aria-hidden="true">
@@ -59,7 +60,17 @@ view TalkCard(talk: Talk) {
         <span style.flex-grow="{section.minutes}"></span>
       }
     </div>
-    <Status talk={talk}/>
+    <div class="row">
+      <Status talk={talk}/>
+      if talk.my_part is :listener(report) {
+        <ClearAwayButton
+          talk={talk}
+          report={report}
+          class="small"
+          aria-describedby="title-{talk.id}"
+        />
+      }
+    </div>
   </li>
 }
 

@@ -2,6 +2,7 @@
 import ../../share/outline { Section }
 import ../../share/report { Report }
 import ../../src/talks
+import ./absence { ClearAwayButton, ClearedAwayNotice }
 import ./layout { Shell }
 import ./report_form { ReportForm }
 import ./speaker_view { SpeakerView }
@@ -14,7 +15,12 @@ view TalkScreen(id: Text) at "/talks/{id}" in Shell {
   match @talk.my_part {
     :speaker(report_count) => <SpeakerView talk={@talk} report_count={report_count}/>
     :listener(report) => {
-      <TalkHeader talk={@talk}/>
+      <TalkHeader talk={@talk}>
+        if not @talk.is_cleared_away {
+          <ClearAwayButton talk={@talk} report={report}/>
+        }
+      </TalkHeader>
+      if @talk.is_cleared_away { <ClearedAwayNotice id={id} has_report={report is not none}/> }
       if @talk.stage is :open {
         <ReportForm id={id} outline={@talk.outline} saved={report}/>
       } else {

@@ -1,0 +1,2 @@
+.cleared-away { display: flex; align-items: center; justify-content: space-between }
+p { margin: 0 }
