@@ -2,6 +2,7 @@ import calls { Edit, ExportCall }
 import tasks
 import test_tabs
 import server/scenarios { TestClient, anonymous, checkpoint, stored_rows }
+import server/two_worlds
 import ../share/outline { sample_outline }
 import ./account { joined, signed_in }
 import ./main { play }
@@ -183,5 +184,51 @@ test "when the fifth listener clears a talk away as it closes, just one of the t
       expect replies[0].contains("changed_elsewhere") and listed_for(bo) == ("", "Magnons", "")
       expect talk.stage is :open and talk.my_part == :speaker(4)
     }
+  })
+}
+
+// Each of these plays its scene in two worlds, and fails if any route then sends an outsider
+// something different.
+
+test "nobody else can tell that someone has cleared a talk away, open or closed" {
+  set_time_limit(5m)
+  is_open = each(true, false)
+  two_worlds.run(play, worlds => {
+    TwoTalks { ann, bo, anyons, .. } = two_talks()
+    (cy, admin) = (joined("cy"), signed_in("admin"))
+    if not is_open {
+      _ = audience_of(anyons, 4)
+      _ = bo.send(reporting(anyons, :outsider, [(3, 6)]))
+      ann.send(closing(anyons))
+    }
+
+    call = clearing(anyons, report: saved_report(bo, anyons), is_open: is_open)
+    _ = worlds.secretly(
+      owner: copy bo,
+      outsiders: [copy ann, copy cy, admin, anonymous()],
+      () => bo.post_call(call),
+    )
+
+    cy.send(clearing(anyons))
+    cy.send(Server.absences.undo(anyons))
+  })
+}
+
+test "nor can they tell a report that was taken back from one that was withdrawn" {
+  set_time_limit(5m)
+  is_deleted = each(false, true)
+  two_worlds.run(play, worlds => {
+    TwoTalks { ann, bo, anyons, .. } = two_talks()
+    report = bo.send(reporting(anyons, :outsider, [(3, 6)]))
+    _ = worlds.secretly_either(
+      owner: copy bo,
+      outsiders: [copy ann, joined("cy"), signed_in("admin")],
+      () => bo.post_call(clearing(anyons, report: report)),
+      () => bo.post_call(Server.reports.withdraw(anyons, Seen.of(report))),
+    )
+
+    _ = listed_for(bo)  // He reads the secret now, since it goes with the talk.
+    standing = Standing { id: anyons, stage: :open, has_enough_reports: false }
+    if is_deleted { ann.send(Server.stages.delete(Seen.of(standing))) }
   })
 }

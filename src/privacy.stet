@@ -1,10 +1,10 @@
-// Proves that the queries about a talk don't give a report or a series away, by comparing their
-// replies before and after it's changed. Nothing calls this code.
+// Proves that the queries about a talk don't give a report, a series or an absence away, by
+// comparing their replies before and after it's changed. Nothing calls this code.
 import server/backend { User }
 import ../share/findings
 import ./comparisons
 import ./results
-import ./state { SavedReport, State, Talk }
+import ./state { Absence, ReportKey, SavedReport, State, Talk }
 import ./talks
 
 // A refusal can give a secret away too.
@@ -119,4 +119,24 @@ pub fn talk_hides_new_rehearsal(
   talk_after = outcome(() => talks.get(user, db, id))
   outline_after = outcome(() => talks.outline_to_edit(user, db, id))
   proof_only(identical(talk, talk_after) and identical(outline, outline_after))
+}
+
+// A talk looks the same to everyone else once someone is recorded as not having been at any talk.
+pub fn talk_hides_absences(edit db: State, user: User, id: Text, key: ReportKey) -> ProofOnly<Bool>
+    fails nothing {
+  claim result
+
+  if key.1 == user.id { return proof_only(true) }
+  talk = outcome(() => talks.get(user, db, id))
+  outline = outcome(() => talks.outline_to_edit(user, db, id))
+  found = outcome(() => results.get(user, db, id))
+  db.absences.put(key, Absence {})
+  talk_after = outcome(() => talks.get(user, db, id))
+  outline_after = outcome(() => talks.outline_to_edit(user, db, id))
+  found_after = outcome(() => results.get(user, db, id))
+  proof_only(
+    identical(talk, talk_after)
+      and identical(outline, outline_after)
+      and identical(found, found_after)
+  )
 }

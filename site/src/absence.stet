@@ -14,7 +14,11 @@ pub view ClearAwayButton(talk: Talk, report: Report?, ...button) {
     on.click={
       // What they're asked about is what's sent, even if the screen changes during the question.
       (id, at_stake) = (copy talk.id, AtStake { report, is_open: talk.stage is :open })
-      if at_stake.report is not none and not await agrees(talk.outline.title, at_stake.is_open) { return }
+      if at_stake.report is not none and not await agrees(talk.outline.title, at_stake.is_open) {
+        return
+      }
+
+      // allow(unchecked-edit): The question has just told them what this would do to their report.
       await Server.absences.add(id, Seen.of(at_stake))
       if at_stake.report is not none and at_stake.is_open { discard_unsaved_changes(id) }
     }

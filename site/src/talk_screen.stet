@@ -20,7 +20,9 @@ view TalkScreen(id: Text) at "/talks/{id}" in Shell {
           <ClearAwayButton talk={@talk} report={report}/>
         }
       </TalkHeader>
-      if @talk.is_cleared_away { <ClearedAwayNotice id={id} has_report={report is not none}/> }
+      if @talk.is_cleared_away {
+        <ClearedAwayNotice id={id} has_report={report is not none}/>
+      }
       if @talk.stage is :open {
         <ReportForm id={id} outline={@talk.outline} saved={report}/>
       } else {
