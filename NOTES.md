@@ -1,7 +1,7 @@
 # Notes
 
 ## Open questions about the spec
-- Should "I wasn't there" take a report back from a *closed* talk? The ticket says that the report goes, but reports only change while a talk is open. Otherwise its speaker could compare the curves before and after, and see that one report, or be left with four. So for now the talk is cleared away and the report stays, and the listener is told so before they agree.
+There are none.
 
 ## Rules that must always hold
 A *speaker* is whoever added a talk, and everyone else who is signed in is a *listener* to it. A *visitor*, who isn't signed in, sees no talk. *Staff* and *admins* look after accounts, and to a talk they're listeners like anyone else.
@@ -55,7 +55,7 @@ Series
 - Everyone who is signed in sees the open talks, apart from those that they've cleared away. If over 100 are waiting for their report, the 100 that were added last are listed, and the others' links still work. A closed one is listed only for its speaker and those who reported, though its link still works.
 - While a speaker is disabled, their open talks aren't listed as waiting for anyone's report, and use none of the 100 places. Their links and reports still work, and they stay listed for those who have reported.
 - "I wasn't there", on a listener's card or screen for a talk, clears that one talk away on all their devices, and frees its place among the 100. Nothing that the speaker does brings it back, though a new rehearsal is listed as usual. It isn't a report, and saying it twice is the same as once.
-- If they've reported on it, they're asked first. On an open talk the report is taken back for good. On a closed one it stays and counts, and if the talk reopens they can withdraw it from its link. If the report has come or changed since their screen was drawn, or its talk has closed or reopened, they're refused and nothing changes.
+- If they've reported on it, they're asked first. On an open talk the report is taken back for good. On a closed one it stays and counts, even if the talk reopens, though they can then withdraw it from its link. If the report has come or changed since their screen was drawn, or its talk has closed or reopened, they're refused and nothing changes.
 - A cleared talk's link still works. Its screen says "You said that you weren't there", and "I was there" undoes that. So does sending a report, or saving changes to one.
 - A report with no stretches says "I followed all of it", and counts toward the five.
 - A listener can give each stretch a reason, from a fixed list, since free text would give its author away. A joined stretch keeps the earliest reason that was given in it.
