@@ -15,9 +15,9 @@ with scenarios, test_tabs
 
 pub fn cell(minute: Int) -> Text { "Lost from minute {minute} to {minute + 1}" }
 
-pub fn marked_minutes(tab: BrowserTab) -> List<Int> {
+pub fn marked_minutes(tab: BrowserTab, talk_minutes: Size = 20) -> List<Int> {
   List
-    .filled_by(20, minute => minute)
+    .filled_by(talk_minutes, minute => minute)
     .filter(minute => tab.attribute(cell(minute), "aria-pressed") == "true")
 }
 
@@ -205,9 +205,9 @@ test "marks that were left unsent aren't quietly moved to other sections" {
 }
 
 type Absence = stays | follows_a_link | reloads | closes_the_tab
-type Revision = nothing | new_date | retimed | reordered | removed
+pub type Revision = nothing | new_date | retimed | reordered | removed
 
-fn revised(revision: Revision) -> Outline {
+pub fn revised(revision: Revision) -> Outline {
   var outline = sample_outline()
   var sections: List<Section> = copy outline.sections
   match revision {
