@@ -1,12 +1,13 @@
 // Scenes in which the speaker changes the sections under marks that haven't been sent.
 import calls { Edit }
+import random
 import test_tabs { BrowserTab, TabStorageArea, css }
 import server/scenarios { TestClient, wait }
-import ../share/outline { Outline, sample_outline }
+import ../share/outline { Outline, Sections, sample_outline }
 import ../share/stretches { spans }
 import ./account { joined }
 import ./main { play }
-import ./report_form { cell, marked_minutes, revised }
+import ./report_form { Revision, cell, marked_minutes, revised }
 import ./reports { saved_report }
 import ./stages { opened_talk }
 import ./talks
@@ -83,5 +84,96 @@ test "if the page can't tell which sections were marked, the listener is asked t
     for area in [TabStorageArea.local, :unsent] { lose(tab, area) }
     tab.reload()
     anyons.expect_one_refusal(tab)
+  })
+}
+
+type Step =
+  | mark(tab: Int)
+  | revise(Revision)
+  | reload(tab: Int)
+  | reopen(tab: Int)
+  | take_other_tabs_marks(tab: Int)
+  | lose_storage(is_all: Bool)
+  | send(tab: Int)
+
+// A report fixes the outline, so both tabs send theirs at the end.
+fn steps_from(seed: Int) -> List<Step> {
+  var dice = random.new(u64(seed))
+  steps = List.filled_by(8, _ => {
+    tab = dice.below(2)
+    match dice.below(12) {
+      0..=3 => Step.mark(tab)
+      4..=6 => :revise(Revision.all[dice.below(Revision.all.size)])
+      7 => :reload(tab)
+      8 => :reopen(tab)
+      9 | 10 => :take_other_tabs_marks(tab)
+      else => :lose_storage(is_all: dice.below(2) == 0)
+    }
+  })
+
+  steps + [:send(0), :send(1)]
+}
+
+// Presses until the report is saved, and returns how often the listener was asked to check.
+fn Seminar.send_from(self, tab: BrowserTab) -> Int {
+  var times_asked = 0
+  if tab.is_visible("Keep mine") { tab.click("Keep mine") }
+  tab.click("No, I'm an outsider")
+  for _ in 0..4 {
+    tab.click(css("form button.primary"))
+    wait(2s)
+    if tab.has_text(css("aside"), "Check your marks") { times_asked += 1 }
+    if tab.is_visible("Sent") { return times_asked }
+    if tab.is_visible("Keep mine") { tab.click("Keep mine") }
+  }
+
+  panic("the report should have been saved by now")
+}
+
+// Each step marks a minute of its own, so what a minute was marked on is known in whichever tab it
+// turns up.
+test "no mark is saved against other sections unless its listener is asked, and then only once" {
+  set_time_limit(5m)
+  steps = steps_from(each(0..40))
+  play(() => {
+    anyons = seminar()
+    var tabs = [anyons.open_form(), anyons.open_form()]
+    var outline = sample_outline(), marked_on = Map<Int, Sections>(), is_undisturbed = true
+    for minute, step in steps {
+      match step {
+        :mark(tab) => {
+          tabs[tab].press_in(cell(minute), "space")
+          marked_on[minute] = outline.sections
+        }
+        :revise(revision) => if saved_report(anyons.bo, anyons.id) is none {
+          outline = revised(revision)
+          anyons.change_to(outline)
+          if outline.sections != sample_outline().sections { is_undisturbed = false }
+        }
+        :reload(tab) => tabs[tab].reload()
+        :reopen(tab) => {
+          tabs[tab].close()
+          tabs[tab] = anyons.open_form()
+        }
+        :take_other_tabs_marks(tab) => {
+          if tabs[tab].count("Continue here") == 1 { tabs[tab].click("Continue here") }
+        }
+        :lose_storage(is_all) => {
+          lose(tabs[0], :local)
+          if is_all { lose(tabs[0], :unsent) }
+          for tab in tabs { tab.reload() }
+          is_undisturbed = false
+        }
+        :send(tab) => {
+          times_asked = anyons.send_from(tabs[tab])
+          sent = marked_minutes(tabs[tab], talk_minutes: 16)
+          if sent.any(it => marked_on[it] != outline.sections) { expect times_asked == 1 }
+          expect times_asked <= if is_undisturbed { 0 } else { 1 }
+          for it in sent { marked_on[it] = outline.sections }
+        }
+      }
+
+      wait(2s)
+    }
   })
 }
