@@ -24,6 +24,7 @@ Reports
 - A speaker can't report on their own talk.
 - Every stretch lies within the talk.
 - A listener's touching or overlapping stretches are joined, and no minute is gained or lost by that.
+- Marks are never saved against other sections than they were made on, unless their listener was asked to check.
 - Only its listener sees a report, or learns that they sent one.
 
 Talks that someone wasn't at
@@ -65,7 +66,7 @@ Series
 - A section that lost just one listener still shows its details: their minutes and reason, and their group if the groups are shown.
 - Sections that cost the same share a rank, and are listed in the talk's order. Those that lost nobody aren't listed.
 - An unsent report, an unsaved outline or a running stopwatch is kept on the device through a reload, until its author signs out.
-- If the sections change under a listener's unsent marks, even while they're away from the page, their report is refused once, and they're asked to check it.
+- If the sections change under a listener's unsent marks, even while they're away from the page, their report is refused once, and they're asked to check it. So it is whenever the page can't tell which sections they marked. Each tab's marks are judged by themselves.
 - Withdrawing a report, or taking it back by "I wasn't there", clears its form on that device, with any changes that weren't saved. Someone who has sent no report isn't asked, so their unsent marks are kept.
 - Where a chart is too narrow for every section's number and starting minute, it shows some of each, spread along the talk.
 - "Rehearse again" and "Keep as a new draft" add a rehearsal to the end of that talk's series. Any other talk starts a series of its own, as does each that was saved before there were series. Each rehearsal has its own reports, and counts toward the quotas.

@@ -1,4 +1,5 @@
 // The stretches of a talk that one listener couldn't follow.
+import json { Json }
 import ./outline { max_talk_minutes }
 
 pub type Minute = Int where 0 <= it <= max_talk_minutes
@@ -16,6 +17,8 @@ pub table Reason | label: Str {
 // `from` is the first minute that they missed, and `to` is the first that they followed again.
 pub data Stretch { from: Minute, to: Minute, reason: Reason? = none }
   where from < to, "A stretch has to end after it begins."
+
+Stretch is Json
 
 pub fn Stretch.length(self) -> Int { @to - @from }
 

@@ -8,12 +8,13 @@ import ./access
 import ./state { State, Submission }
 
 // `sections` are those that the listener was marking, since the same minutes would mean something
-// else in another outline. Returns the report as it's saved, with its stretches joined.
+// else in another outline. A page that can't tell sends none, and is refused in the same way.
+// Returns the report as it's saved, with its stretches joined.
 export mutation send(
   user: User,
   edit db: State,
   id: Text,
-  sections: Seen<Sections>,
+  sections: Seen<Sections?>,
   change: Edit<Report?>,
 ) -> Report? {
   // `change.over` gives what the listener sent, unless their saved report has changed since.
@@ -22,7 +23,8 @@ export mutation send(
     == ((old db).talks.row(id) is some(talk)
       and talk.speaker_id != user.id
       and talk.stage is :open
-      and unlinked(sections.value) == unlinked(talk.outline.sections)
+      and sections.value is some(seen)
+      and unlinked(seen) == unlinked(talk.outline.sections)
       and change.over(saved_before) returns some(sent)
       and every stretch in sent.stretches { stretch.to <= talk.outline.length() })
   claim if succeeds {
@@ -44,7 +46,10 @@ export mutation send(
   }
 
   outline = access.talk_to_report_on(db, user, id).outline
-  Seen.of(unlinked(sections.value)).check_unchanged(
+  marked_on = sections.value
+    else fail calls.invalid("The sections may have changed. Check your marks, and send them again.")
+      .with_code("changed_elsewhere")
+  Seen.of(unlinked(marked_on)).check_unchanged(
     unlinked(outline.sections),
     message: "The speaker has changed the sections. Check your marks, and send them again.",
   )

@@ -87,6 +87,40 @@ test "if the page can't tell which sections were marked, the listener is asked t
   })
 }
 
+test "a double click doesn't get past the question" {
+  play(() => {
+    anyons = seminar()
+    tab = anyons.mark_braiding()
+    anyons.change_to(revised(:removed))
+    tab.double_click("Send report")
+    expect saved_report(anyons.bo, anyons.id) is none
+  })
+}
+
+test "nobody is asked to check marks that another tab had too, and has changed" {
+  play(() => {
+    anyons = seminar()
+    first = anyons.mark_braiding()
+    anyons.mark_braiding().press_in(cell(12), "space")
+    first.reload()
+    first.click("Send report")
+    expect saved_report(anyons.bo, anyons.id)?.stretches == spans([(4, 10)])
+  })
+}
+
+test "nor those that they added while their report was on its way" {
+  play(() => {
+    anyons = seminar()
+    tab = anyons.mark_braiding()
+    tab.set_network(:late_reply(1s))
+    tab.click("Send report")
+    tab.press_in(cell(12), "space")
+    wait(5s)
+    tab.click("Save changes")
+    expect saved_report(anyons.bo, anyons.id)?.stretches == spans([(4, 10), (12, 13)])
+  })
+}
+
 type Step =
   | mark(tab: Int)
   | revise(Revision)

@@ -2,7 +2,6 @@
 import calls { Seen }
 import drafts
 import editing { Draft }
-import storage
 import widgets/dialog
 import widgets/toasts
 import ../../share/outline { Outline, Sections }
@@ -11,24 +10,21 @@ import ../../share/stretches { Stretch }
 import ../../src/reports
 import ./marker { Marker }
 import ./stretch_list { StretchList }
+import ./unsent_marks { origin_of }
 
 pub view ReportForm(id: Str, outline: Outline, saved: Report?) {
   var draft = Draft.of(saved)
   live marks = @draft.stretches.value() else []
-  live sections = outline.sections
-
-  // Unsent marks outlast this view, so the sections that they were made on are kept as long.
-  live marked_on = storage.slot<Sections?>("sections marked in {id}", none)
-  live has_unsent_marks = saved is none and not @marks.is_empty()
+  live origin = origin_of(id, @marks, saved?.stretches else [], outline.sections)
 
   fn set_marks(stretches: List<Stretch>) {
-    if not @has_unsent_marks { @marked_on.set(@sections) }
+    @origin.carry_over_to(stretches)
     @draft.stretches.set(stretches)
   }
 
-  fn sections_seen() -> Seen<Sections> {
-    // allow(unchecked-edit): `marked_on` covers a refresh, and with no marks any outline will do.
-    Seen.of(if @has_unsent_marks { @marked_on.value else @sections } else { @sections })
+  fn sections_seen() -> Seen<Sections?> {
+    // allow(unchecked-edit): `origin` covers a refresh, and with no new marks any outline will do.
+    Seen.of(@origin.sections)
   }
 
   <div class="with-aside">
@@ -52,11 +48,11 @@ pub view ReportForm(id: Str, outline: Outline, saved: Report?) {
         on.submit={
           await Server.reports.send(id, sections_seen(), form) catch error {
             // They're now shown the new sections and told, so their next press goes through.
-            if error.code == "changed_elsewhere" { @marked_on.set(@sections) }
+            if error.code == "changed_elsewhere" { @origin.settle() }
             fail error
           }
 
-          @marked_on.set(none)
+          @origin.forget_sent()
           toasts.show("Thank you. Your report is saved.", kind: :success)
         }
       >
