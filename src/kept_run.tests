@@ -90,3 +90,62 @@ test "a second tab on a new talk shows the same run, and the next new talk is em
     expect stopwatch_of(tab).is_empty() and not tab.has_text(css("main"), "Braiding")
   })
 }
+
+// ## On a saved talk
+
+// Ann's draft of the sample, and the tab in which she's timing it.
+pub data Rehearsing { ann: TestClient, id: Text, tab: BrowserTab }
+
+pub fn rehearsing(minutes_so_far: [Int]) -> Rehearsing {
+  ann = joined("ann")
+  id = ann.send(Server.talks.create(sample_outline()))
+  tab = ann.open_tab("/talks/{id}")
+  tab.click("Edit")
+  tab.click("Time it as I speak")
+  speak_for(tab, minutes_so_far)
+  Rehearsing { ann, id, tab }
+}
+
+pub fn Rehearsing.edit_elsewhere(self, change: fn(edit List<Section>)) {
+  saved = @ann.send(Server.talks.get(@id)).outline
+  var sections: List<Section> = copy saved.sections
+  change(edit sections)
+  edited = Outline { ..saved, sections: Sections(sections) }
+  _ = @ann.send(Server.talks.update(@id, Edit.of(saved, edited)))
+  wait(2s)
+}
+
+fn says_sections_changed(tab: BrowserTab) -> Bool {
+  tab.has_text(css("form"), "The sections have changed")
+}
+
+test "a run goes through the sections that it began with, and a removed one's time is dropped" {
+  is_reloaded = each(false, true)
+  play(() => {
+    run = rehearsing([2, 9])
+    run.edit_elsewhere((edit sections) => _ = sections.remove(0))
+    if is_reloaded { run.tab.reload() }
+    expect stopwatch_of(run.tab)[..2] == ["Section 3 of 4", "Results"]
+    speak_for(run.tab, [7, 3])
+    expect says_sections_changed(run.tab)
+    run.tab.click("Save")
+    expect saved_talks(run.ann) == ["Anyons: Braiding 9, Results 7, Outlook 3"]
+  })
+}
+
+test "a time follows its section through a move or a new name, and an added one keeps its minutes" {
+  play(() => {
+    run = rehearsing([2, 9])
+    run.edit_elsewhere((edit sections) => {
+      sections[1].title = "Fusion"
+      sections.insert(0, sections.remove(3))
+      sections.push(Section { id: 5, title: "Questions", minutes: 5 })
+    })
+
+    speak_for(run.tab, [7, 3])
+    expect says_sections_changed(run.tab)
+    run.tab.click("Save")
+    expect saved_talks(run.ann)
+      == ["Anyons: Outlook 3, Motivation 2, Fusion 9, Results 7, Questions 5"]
+  })
+}
