@@ -3,10 +3,12 @@ import calls { Edit }
 import test_tabs { BrowserTab, css }
 import server/scenarios { TestClient, wait }
 import ../share/outline { Outline, Section, Sections, sample_outline }
+import ../share/report { Report }
 import ./account { joined }
 import ./main { play }
 import ./reports { sending }
 import ./talks
+import ./stages
 
 with scenarios, test_tabs
 
@@ -147,5 +149,45 @@ test "a time follows its section through a move or a new name, and an added one 
     run.tab.click("Save")
     expect saved_talks(run.ann)
       == ["Anyons: Outlook 3, Motivation 2, Fusion 9, Results 7, Questions 5"]
+  })
+}
+
+// ## Once a report has fixed the outline
+
+pub fn Rehearsing.open_and_report(self) {
+  @ann.send(Server.stages.open(@id))
+  outline = @ann.send(Server.talks.get(@id)).outline
+  _ = joined("bo").send(sending(@id, Report { background: :outsider }, outline))
+  wait(2s)
+}
+
+pub const as_planned = "Anyons: Motivation 4, Braiding 6, Results 8, Outlook 2"
+pub const as_timed = "Anyons: Motivation 2, Braiding 9, Results 7, Outlook 3"
+
+test "a second tab shows the run's times, and keeps them as a new draft" {
+  play(() => {
+    run = rehearsing([2, 9, 7, 3])
+    run.open_and_report()
+    second = run.ann.open_tab("/talks/{run.id}")
+    second.click("Back to your timed run")
+    expect [1, 2, 3, 4].map(it => second.value("Minutes of section {it}")) == ["2", "9", "7", "3"]
+    expect not second.has_text(css("main"), "another tab")
+    second.click("Keep as a new draft")
+    expect saved_talks(run.ann) == [as_planned, as_timed] and second.is_visible("Rehearsal 2 of 2")
+    expect run.tab.texts(css("main"))
+      == ["Listeners have marked this outline, so it can't be changed now. Go to the talks"]
+  })
+}
+
+test "the times are kept though a section was renamed while the editor was closed" {
+  play(() => {
+    run = rehearsing([2, 9, 7, 3])
+    run.tab.back()
+    run.edit_elsewhere((edit sections) => sections[1].title = "Fusion")
+    run.tab.click("Edit")
+    expect not says_sections_changed(run.tab)
+    run.open_and_report()
+    run.tab.click("Keep as a new draft")
+    expect saved_talks(run.ann)[1..] == ["Anyons: Motivation 2, Fusion 9, Results 7, Outlook 3"]
   })
 }
