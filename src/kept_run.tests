@@ -1,5 +1,6 @@
 // Scenes in which a timed run meets reloads, other tabs and edits on other devices.
 import calls { Edit }
+import random
 import test_tabs { BrowserTab, css }
 import server/scenarios { TestClient, wait }
 import ../share/outline { Outline, Section, Sections, sample_outline }
@@ -189,5 +190,75 @@ test "the times are kept though a section was renamed while the editor was close
     run.open_and_report()
     run.tab.click("Keep as a new draft")
     expect saved_talks(run.ann)[1..] == ["Anyons: Motivation 2, Fusion 9, Results 7, Outlook 3"]
+  })
+}
+
+// ## Any mix of those
+
+type Detour = reloads | goes_back | opens_a_tab | changes_tabs | closes_the_tab
+type Revision = removes | moves | renames | retimes | adds
+
+fn revise(edit sections: List<Section>, revision: Revision, edit dice: random.Rng) {
+  position = dice.below(sections.size)
+  match revision {
+    :removes => if sections.size > 1 { _ = sections.remove(position) }
+    :moves => sections.insert(0, sections.remove(position))
+    :renames => sections[position].title = "Fusion"
+    :retimes => sections[position].minutes = 11
+    :adds => {
+      sections.insert(position, Section { id: 5 + dice.below(1 << 40), title: "More", minutes: 5 })
+    }
+  }
+}
+
+// The first of the tabs is the one in use.
+fn take_detour(edit tabs: List<BrowserTab>, detour: Detour, run: Rehearsing) {
+  editor: Text = "/talks/{run.id}/edit"
+  match detour {
+    :reloads => tabs[0].reload()
+    :goes_back => {
+      tabs[0].visit("/")
+      tabs[0].back()
+    }
+    :opens_a_tab => tabs.insert(0, run.ann.open_tab(editor))
+    :changes_tabs => tabs.reverse()
+    :closes_the_tab => {
+      tabs[0].close()
+      tabs[0] = run.ann.open_tab(editor)
+    }
+  }
+}
+
+test "whatever happens in other tabs or on other devices, each section is saved with its own time" {
+  set_time_limit(5m)
+  seed = each(0..24)
+  play(() => {
+    var dice = random.new(u64(seed))
+    run = rehearsing([])
+    var tabs: List<BrowserTab> = [run.tab]
+    (planned, times) = (sample_outline().sections, [2, 9, 7, 3])
+    for position in 0..=planned.size {
+      for _ in 0..dice.below(3) {
+        if dice.below(2) == 0 {
+          take_detour(edit tabs, Detour.all[dice.below(Detour.all.size)], run)
+        } else {
+          revision = Revision.all[dice.below(Revision.all.size)]
+          run.edit_elsewhere((edit sections) => revise(edit sections, revision, edit dice))
+        }
+      }
+
+      section = planned.get(position) else break
+      expect stopwatch_of(tabs[0])[..2] == ["Section {position + 1} of 4", section.title]
+      speak_for(tabs[0], [times[position]])
+    }
+
+    saved = run.ann.send(Server.talks.get(run.id)).outline.sections
+    is_fixed = dice.below(2) == 0
+    if is_fixed { run.open_and_report() }
+    expect says_sections_changed(tabs[0]) == (saved.map(it => it.id) != [1, 2, 3, 4])
+    tabs[0].click(if is_fixed { "Keep as a new draft" } else { "Save" })
+
+    timed = saved.map(it => "{it.title} {times.get(it.id - 1) else it.minutes}")
+    expect saved_talks(run.ann).last() == "Anyons: {timed.join(", ")}"
   })
 }
