@@ -9,6 +9,7 @@ import ./account { joined }
 import ./main { play }
 import ./reports { sending }
 import ./talks
+import ./unsent_marks { lose }
 import ./stages
 
 with scenarios, test_tabs
@@ -94,6 +95,69 @@ test "a second tab on a new talk shows the same run, and the next new talk is em
   })
 }
 
+test "discarding a run leaves the outline that was typed, even through a reload" {
+  play(() => {
+    ann = joined("ann")
+    tab = type_new_talk(ann)
+    tab.click("Time it as I speak")
+    speak_for(tab, [10])
+    tab.reload()
+    tab.click("Discard this run")
+    wait(2s)
+    tab.reload()
+    tab.click("Save draft")
+    expect saved_talks(ann) == ["Anyons: Motivation 5, Braiding 5, Results 5"]
+  })
+}
+
+test "what was typed in another tab neither takes a run's place nor is lost to it" {
+  play(() => {
+    ann = joined("ann")
+    (tab, other) = (type_new_talk(ann), ann.open_tab("/new"))
+    other.type("Title", "Bosons")
+    tab.click("Time it as I speak")
+    speak_for(other, [10, 10, 4])
+    expect not other.is_visible("Continue here")
+    other.click("Save draft")
+    expect saved_talks(ann) == ["Anyons: Motivation 10, Braiding 10, Results 4"]
+    other.visit("/new")
+    expect other.value("Title") == "Bosons"
+  })
+}
+
+test "a run can be timed and saved on a device that's full" {
+  play(() => {
+    ann = joined("ann")
+    tab = type_new_talk(ann)
+    tab.set_storage_full(true)
+    tab.click("Time it as I speak")
+    speak_for(tab, [10, 10, 4])
+    tab.click("Save draft")
+    expect saved_talks(ann) == ["Anyons: Motivation 10, Braiding 10, Results 4"]
+  })
+}
+
+test "a run that an earlier release left on the device goes on" {
+  play(() => {
+    ann = joined("ann")
+    other_editor: Text = "/talks/{ann.send(Server.talks.create(sample_outline()))}/edit"
+    other = ann.open_tab(other_editor)
+    other.type("Title", "Bosons")
+    tab = type_new_talk(ann)
+    run = `{"started": "2027-03-01T09:00:00Z", "ends": ["2027-03-01T09:10:00Z"]}`
+    tab.store(:local, "stopwatch at new", run)
+    wait(10m)
+    tab.reload()
+    speak_for(tab, [10, 4])
+    tab.click("Save draft")
+    expect saved_talks(ann)[1..] == ["Anyons: Motivation 10, Braiding 10, Results 4"]
+    tab.visit("/new")
+    expect tab.value("Title") == "" and stopwatch_of(tab).is_empty()
+    other.reload()
+    expect other.value("Title") == "Bosons"
+  })
+}
+
 // ## On a saved talk
 
 // Ann's draft of the sample, and the tab in which she's timing it.
@@ -150,6 +214,35 @@ test "a time follows its section through a move or a new name, and an added one 
     run.tab.click("Save")
     expect saved_talks(run.ann)
       == ["Anyons: Outlook 3, Motivation 2, Fusion 9, Results 7, Questions 5"]
+  })
+}
+
+test "times outlast a second run that's discarded, and a killed browser" {
+  play(() => {
+    run = rehearsing([2, 9, 7, 3])
+    run.tab.click("Time it as I speak")
+    speak_for(run.tab, [1])
+    run.tab.click("Discard this run")
+    lose(run.tab, :local)
+    run.tab.close()
+    run.open_and_report()
+    run.ann.open_tab("/talks/{run.id}/edit").click("Keep as a new draft")
+    expect saved_talks(run.ann) == [as_planned, as_timed]
+  })
+}
+
+test "a tab that has missed the end of a run can't undo it" {
+  play(() => {
+    run = rehearsing([2, 9, 7])
+    key: Text = "timed outline at talks/{run.id}/edit"
+    while_running = run.tab.stored(:unsent, key)
+    speak_for(run.tab, [3])
+    finished = run.tab.stored(:unsent, key)
+    run.tab.store(:unsent, key, while_running)
+    run.tab.store(:unsent, key, finished, is_heard: false)
+    run.tab.click("Discard this run")
+    run.tab.click("Save")
+    expect saved_talks(run.ann) == [as_timed]
   })
 }
 

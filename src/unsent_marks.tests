@@ -48,7 +48,7 @@ fn Seminar.expect_one_refusal(self, tab: BrowserTab) {
 }
 
 // Erases what the page has stored, as a killed browser may, but leaves the form's own draft.
-fn lose(tab: BrowserTab, area: TabStorageArea) {
+pub fn lose(tab: BrowserTab, area: TabStorageArea) {
   for key in tab.stored_keys(area) {
     if not key.starts_with("stet-") { tab.store(area, key, none) }
   }

@@ -10,17 +10,18 @@ import ../../src/comparisons
 import ../../src/talks { OutlineToEdit }
 import ./layout { Shell }
 import ./outline_fields { OutlineFields, add_section }
-import ./stopwatch { timing_of }
 import ./talk_parts { RehearsalNumber }
+import ./timed_outline { Typed }
+import ./timing { RunningStopwatch, fill, timing_of }
 
 view NewTalkScreen() at "/new" in Shell {
+  live timing = timing_of(none)
   var today = locale.local_date(Clock.now())
   var draft = Draft<Outline>.blank().preset((edit new) => {
+    if @timing.timed is some(timed) { return fill(edit new, timed.typed) }
     if @today is some(date) { new.date.set(date) }
     add_section(edit new, 0)
   })
-
-  live timing = timing_of(none)
 
   <title>"New talk"</title>
   <hgroup>
@@ -30,22 +31,22 @@ view NewTalkScreen() at "/new" in Shell {
   <form
     class="outline-form"
     edits={edit @draft}
-    key={1}
+    key={"1{@timing.suffix}"}
     on.submit={
       id = await Server.talks.create(form)
-      @timing.forget_times()
+      @timing.set(none)
       router.replace("/talks/{id}")
     }
   >
     <OutlineFields outline={edit @draft} timing={@timing}/>
-    <drafts.Autosave name="outline"/>
+    <drafts.Autosave name="outline{@timing.suffix}"/>
     <footer>
       <button class="primary">"Save draft"</button>
       <button
         type="button"
         on.click={
           form.reset()
-          @timing.forget_times()
+          @timing.set(none)
           router.push("/")
         }
       >
@@ -53,6 +54,7 @@ view NewTalkScreen() at "/new" in Shell {
       </button>
     </footer>
   </form>
+  <RunningStopwatch outline={edit @draft} saved={Typed {}} timing={@timing}/>
 }
 
 view EditTalkScreen(id: Text) at "/talks/{id}/edit" in Shell {
@@ -72,17 +74,20 @@ view EditTalkScreen(id: Text) at "/talks/{id}/edit" in Shell {
 
 // If the outline is fixed while the talk is being timed, this stays, and saves a copy instead.
 view EditForm(id: Str, saved: OutlineToEdit, earlier: Rehearsal?, timing: timing_of) {
-  var draft = Draft.of(saved.outline)
+  live as_saved = Typed.of(saved.outline)
+  var draft = Draft.of(saved.outline).preset((edit new) => {
+    if timing.timed is some(timed) { fill(edit new, timed.over(@as_saved)) }
+  })
 
   fn leave_for(talk_id: Str) {
-    timing.forget_times()
+    timing.set(none)
     router.push("/talks/{talk_id}")
   }
 
   <form
     class="outline-form"
     edits={edit @draft}
-    key={id}
+    key={"{id}{timing.suffix}"}
     on.submit={
       if saved.is_fixed {
         // allow(unchecked-edit): this adds a talk, so there's nothing to overwrite.
@@ -97,11 +102,12 @@ view EditForm(id: Str, saved: OutlineToEdit, earlier: Rehearsal?, timing: timing
     <OutlineFields
       outline={edit @draft}
       timing={timing}
+      saved={@as_saved}
       is_fixed={saved.is_fixed}
       is_open={saved.is_open}
       earlier={earlier}
     />
-    <drafts.Autosave name="outline"/>
+    <drafts.Autosave name="outline{timing.suffix}"/>
     if saved.is_fixed {
       <p class="alert warning" role="status">
         "Listeners have marked this outline, so it's fixed. You can keep this title and these sections, with the times that you took, as a new draft."
@@ -122,4 +128,10 @@ view EditForm(id: Str, saved: OutlineToEdit, earlier: Rehearsal?, timing: timing
       </button>
     </footer>
   </form>
+  <RunningStopwatch
+    outline={edit @draft}
+    saved={@as_saved}
+    timing={timing}
+    is_fixed={saved.is_fixed}
+  />
 }

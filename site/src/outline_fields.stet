@@ -2,13 +2,13 @@
 import editing { Draft }
 import icons { Icon }
 import extra/sortable { Sortable }
-import widgets/toasts
 import ../../share/comparison { Rehearsal }
 import ../../share/costs { cost_of }
 import ../../share/outline { Outline, Section, SectionMinutes, max_sections }
 import ./layout { Field }
-import ./stopwatch { Run, Stopwatch, timing_of }
 import ./talk_parts { SectionNumber }
+import ./timed_outline { Typed }
+import ./timing { TimingButton, timing_of }
 
 const usual_minutes = 5
 
@@ -31,6 +31,7 @@ fn hint_from(earlier: Rehearsal, id: Int) -> Text? {
 pub view OutlineFields(
   edit outline: Draft<Outline>,
   timing: timing_of,
+  saved: Typed = Typed {},
   is_fixed: Bool = false,
   is_open: Bool = false,
   earlier: Rehearsal? = none,  // which the hints come from
@@ -89,7 +90,7 @@ pub view OutlineFields(
         <Icon name={icons.plus}/>
         "Add a section"
       </button>
-      <TimingButton outline={edit @outline} timing={timing} is_fixed={is_fixed} is_open={is_open}/>
+      <TimingButton outline={@outline} saved={saved} timing={timing} is_open={is_open}/>
       <output class="end muted">"{@total} min in all"</output>
     </div>
     if is_open and not is_fixed {
@@ -98,43 +99,6 @@ pub view OutlineFields(
       </p>
     }
   </fieldset>
-}
-
-view TimingButton(edit outline: Draft<Outline>, timing: timing_of, is_fixed: Bool, is_open: Bool) {
-  fn use_times(lengths: [SectionMinutes]) {
-    // An edit from another device may have removed a section meanwhile.
-    for position in 0..min(lengths.size, @outline.sections.size) {
-      @outline.sections[position].minutes.set(lengths[position])
-    }
-
-    timing.finish()
-    toasts.show(
-      if is_fixed {
-        "The outline is fixed now, but you can keep these times as a new draft."
-      } else {
-        "The times are filled in. Save to keep them."
-      }
-    )
-  }
-
-  <button
-    type="button"
-    class="ghost"
-    disabled={is_open}
-    on.click={timing.set_run(Run { started: Clock.now() })}
-  >
-    <Icon name={icons.timer}/>
-    "Time it as I speak"
-  </button>
-  if timing.run is some(run) {
-    <Stopwatch
-      titles={@outline.sections.map(section => Text(section.title.text()))}
-      run={run}
-      on.step={timing.set_run(value)}
-      on.finish={use_times(value)}
-      on.cancel={timing.set_run(none)}
-    />
-  }
 }
 
 view SectionFields(

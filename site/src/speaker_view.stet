@@ -13,8 +13,8 @@ import ../../src/talks { Talk }
 import ./comparison_screen { CompareLink }
 import ./findings_view { FindingsView }
 import ./next_step { NextStep }
-import ./stopwatch { timing_of }
 import ./talk_parts { SectionList, TalkHeader }
+import ./timing { timing_of }
 
 pub view SpeakerView(talk: Talk, report_count: Int) {
   live standing = Standing {

@@ -1,6 +1,5 @@
 // Times each section while the talk is given, since every figure rests on those times.
 import json { Json }
-import storage
 import widgets/dialog
 import ../../share/outline { SectionMinutes }
 
@@ -9,28 +8,6 @@ import ../../share/outline { SectionMinutes }
 pub data Run { started: Moment, ends: List<Moment> = [] }
 
 Run is Json
-
-// The timing of one talk, or of a new one if there's no id. It's kept on the device until its times
-// are saved or discarded, since losing it would mean giving the talk again.
-pub helper timing_of(talk_id: Str?) {
-  live editor = if talk_id is some(id) { "talks/{id}/edit" } else { "new" }
-  live kept_run = storage.slot<Run?>("stopwatch at {@editor}", none)
-
-  // The times themselves are in the editor's form, which keeps what hasn't been saved.
-  live has_unsaved_times = storage.slot("unsaved times at {@editor}", false)
-
-  pub live run = @kept_run.value
-  pub live is_pending = @run is not none or @has_unsaved_times.value
-
-  pub fn set_run(to: Run?) { @kept_run.set(to) }
-
-  pub fn finish() {
-    @has_unsaved_times.set(true)
-    @kept_run.set(none)
-  }
-
-  pub fn forget_times() { @has_unsaved_times.set(false) }
-}
 
 // `ends` has the time from the start of the talk to the end of each section. It's those that are
 // rounded, and not the lengths, so that the errors don't add up.
