@@ -15,6 +15,7 @@ Talks
 - Only its speaker sees a draft.
 - A talk's outline doesn't change while it has reports.
 - A running stopwatch is never lost because of something that a listener did, and nor are its times before they're saved.
+- No reload, other tab or edit elsewhere loses a run, or gives a section another's time.
 - A talk that was closed with at least five reports never reopens, so nobody can compare the curves before and after one more person reports.
 - Deleting a talk deletes its reports, and the record of who wasn't there.
 
@@ -49,6 +50,11 @@ Series
 - A speaker can keep up to 300 talks, with up to 20 open at once. An account can save up to 2,000 times in a day.
 - The stopwatch rounds each section's end to the nearest minute, and still gives every section 1 to 60. What that adds or cuts is made up in the next section.
 - The stopwatch can't be started while the talk is open. One that's already running goes on.
+- A device has one run for each talk, and one for "New talk", which all its tabs show. A run goes through the sections that the form had when it began, and keeps that form's title, date and unsaved edits.
+- Each time belongs to its section, even if that's renamed or moved elsewhere. A removed section's time is dropped, and an added one keeps its minutes. If sections were added, removed or moved, the editor says so.
+- Where a run's outline and an edit elsewhere have changed the same thing, the run's stands, and the editor names what saving would replace. A time always counts as a change.
+- What's typed after Finish belongs to its tab, as other typing does. If the talk is edited elsewhere meanwhile, it may only be quoted, beside the run's own times.
+- "Discard this run" leaves what the form had before it, unless a report has fixed the outline and there are no earlier times to keep.
 - If a report fixes the outline while it's being timed, or before the times are saved, the editor stays. The speaker can keep what it shows, with its date and any unsaved edits, as a new draft, which has to meet the usual limits. Until they keep or discard it, the talk's screen on that device links back to it.
 - A talk's date is only a label. Reports are taken from when the speaker opens the talk until they close it.
 - A talk can be closed with fewer than five reports, which shows no curves, and reopened to collect more.

@@ -217,6 +217,22 @@ test "a time follows its section through a move or a new name, and an added one 
   })
 }
 
+test "a time stands against minutes from elsewhere, and the speaker is told what it replaces" {
+  has_typed = each(false, true)
+  play(() => {
+    run = rehearsing([2, 9, 7, 2])
+    if has_typed { run.tab.type("Title", "Bosons") }
+    run.edit_elsewhere((edit sections) => sections[3].minutes = 11)
+    expect run.tab.texts(css("form .alert", showing: "will replace")) == [
+      "Saving will replace what was saved elsewhere since this run began: the minutes of “Outlook”.",
+    ]
+
+    expect run.tab.has_text(css("form"), "Bosons") == has_typed
+    run.tab.click("Save")
+    expect saved_talks(run.ann) == ["Anyons: Motivation 2, Braiding 9, Results 7, Outlook 2"]
+  })
+}
+
 test "times outlast a second run that's discarded, and a killed browser" {
   play(() => {
     run = rehearsing([2, 9, 7, 3])

@@ -10,6 +10,7 @@ import ../../src/comparisons
 import ../../src/talks { OutlineToEdit }
 import ./layout { Shell }
 import ./outline_fields { OutlineFields, add_section }
+import ./run_notices { ChangesSinceRun }
 import ./talk_parts { RehearsalNumber }
 import ./timed_outline { Typed }
 import ./timing { RunningStopwatch, fill, timing_of }
@@ -79,6 +80,10 @@ view EditForm(id: Str, saved: OutlineToEdit, earlier: Rehearsal?, timing: timing
     if timing.timed is some(timed) { fill(edit new, timed.over(@as_saved)) }
   })
 
+  // A form that's been typed in would take new minutes from elsewhere in place of a time that
+  // matched the plan. So at a clash it starts afresh from the run.
+  live clashes = timing.timed.map(timed => timed.would_replace(@as_saved).join("")) else ""
+
   fn leave_for(talk_id: Str) {
     timing.set(none)
     router.push("/talks/{talk_id}")
@@ -87,7 +92,7 @@ view EditForm(id: Str, saved: OutlineToEdit, earlier: Rehearsal?, timing: timing
   <form
     class="outline-form"
     edits={edit @draft}
-    key={"{id}{timing.suffix}"}
+    key={"{id}{timing.suffix}{@clashes}"}
     on.submit={
       if saved.is_fixed {
         // allow(unchecked-edit): this adds a talk, so there's nothing to overwrite.
@@ -108,6 +113,9 @@ view EditForm(id: Str, saved: OutlineToEdit, earlier: Rehearsal?, timing: timing
       earlier={earlier}
     />
     <drafts.Autosave name="outline{timing.suffix}"/>
+    if timing.timed is some(timed) {
+      <ChangesSinceRun timed={timed} saved={@as_saved} is_fixed={saved.is_fixed}/>
+    }
     if saved.is_fixed {
       <p class="alert warning" role="status">
         "Listeners have marked this outline, so it's fixed. You can keep this title and these sections, with the times that you took, as a new draft."
