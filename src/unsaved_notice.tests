@@ -4,6 +4,7 @@ import server/scenarios { TestClient, wait }
 import ../share/outline { sample_outline }
 import ./account { joined }
 import ./main { play }
+import ./stages { opened_talk }
 import ./talks
 
 with scenarios, test_tabs
@@ -28,5 +29,33 @@ test "the notice of unsaved minutes has just those, and the talk's length" {
     tab = editing(ann)
     tab.type("Minutes of section 2", "9")
     expect quoted_from(tab, ann) == ["Minutes of section 2", "9", "Length", "23 min in all"]
+  })
+}
+
+type Change = title | date | section_title | adds | removes | marks | background
+
+test "whatever was changed, in either form, the notice has only a few labels and their entries" {
+  change = each(Change.all)
+  play(() => {
+    ann = joined("ann")
+    person = if change is :marks | :background { joined("bo") } else { ann }
+    tab = if change is :marks | :background {
+      person.open_tab("/talks/{opened_talk(ann)}")
+    } else {
+      editing(ann)
+    }
+
+    match change {
+      :title => tab.type("Title", "Bosons")
+      :date => tab.type("Date", "2027-03-09")
+      :section_title => tab.type("Title of section 2", "Fusion")
+      :adds => tab.click("Add a section")
+      :removes => tab.click("Remove section 1")
+      :marks => tab.click("Lost for all of 2, Braiding")
+      :background => tab.click("No, I'm an outsider")
+    }
+
+    lines = quoted_from(tab, person)
+    expect lines.size <= 4 and lines.all(line => line.size <= 30)
   })
 }
