@@ -14,7 +14,7 @@ fn quoted_from(tab: BrowserTab, person: TestClient) -> List<Text> {
   wait(2s)
   screen = person.open_tab(tab.address()).screen()
   rest = screen.cut_text("You typed this in another tab, and it hasn't been saved.\n").1
-  (rest else panic("there should be a notice")).cut_text("\n[Continue here]").0
+  (rest else panic("there should be a notice")).cut_text("[Continue here]").0
     .lines()
     .map(line => Text(line))
 }

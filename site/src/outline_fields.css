@@ -18,6 +18,7 @@ fieldset:focus-visible { border-radius: 2px; outline-width: 1px; outline-offset:
 .section-fields > :global(.section-number) { margin-top: .2rem }
 .hint { grid-column: 2 / -1; margin-top: -.25rem }
 .unit { padding-inline-end: .35rem; color: var(--muted-foreground) }
+.row > :global(.field-error) { flex-basis: 100%; color: var(--destructive); text-align: end }
 
 @media (max-width: 40rem) {
   .heading-fields { grid-template-columns: 1fr }

@@ -60,7 +60,7 @@ pub view OutlineFields(
     <Field label="Title" value={edit @outline.title} required autocomplete="off"/>
     <Field label="Date" type="date" value={edit @outline.date} required/>
   </div>
-  <fieldset form-part={edit @outline.sections} tabindex="-1">
+  <fieldset tabindex="-1">
     <legend>"Sections, in order"</legend>
     <p class="muted">
       "Name them as the audience will remember them. Short sections give sharper answers."
@@ -91,7 +91,11 @@ pub view OutlineFields(
         "Add a section"
       </button>
       <TimingButton outline={@outline} saved={saved} timing={timing} is_open={is_open}/>
-      <output class="end muted">"{@total} min in all"</output>
+
+      // This stands for the whole list, since a notice of unsaved work quotes all of its text.
+      <output class="end muted" aria-label="Length" form-part={edit @outline.sections} tabindex="-1">
+        "{@total} min in all"
+      </output>
     </div>
     if is_open and not is_fixed {
       <p class="muted">
