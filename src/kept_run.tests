@@ -36,7 +36,7 @@ fn stopwatch_of(tab: BrowserTab) -> List<Text> {
 
 // ## On "New talk"
 
-fn type_new_talk(ann: TestClient) -> BrowserTab {
+pub fn type_new_talk(ann: TestClient) -> BrowserTab {
   tab = ann.open_tab("/")
   tab.click("New talk")
   tab.type("Title", "Anyons")
