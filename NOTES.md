@@ -16,6 +16,7 @@ Talks
 - A talk's outline doesn't change while it has reports.
 - A running stopwatch is never lost because of something that a listener did, and nor are its times before they're saved.
 - No reload, other tab or edit elsewhere loses a run, or gives a section another's time.
+- A run is offered until it's saved or discarded, and always with its own times.
 - A talk that was closed with at least five reports never reopens, so nobody can compare the curves before and after one more person reports.
 - Deleting a talk deletes its reports, and the record of who wasn't there.
 

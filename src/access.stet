@@ -51,6 +51,16 @@ pub fn own_talk_ids(db: State, user: User) -> List<Text> {
   db.talks.all_with_key(it => it.speaker, user.id).keys()
 }
 
+// Whether one of the user's own talks has the times of this run.
+pub fn has_saved_run(db: State, user: User, run: Int?) -> Bool {
+  claim result
+    == (run is not none and any id: Text {
+      db.talks.row(id) is some(talk) and talk.speaker_id == user.id and talk.run == run
+    })
+
+  run is some(run_id) and db.talks.count_by(it => it.run, (user.id, run_id)) > 0
+}
+
 // The open talks that are waiting for this user's report, apart from those of disabled speakers and
 // those that they've cleared away. If there are too many, it's those that were added last, since a
 // speaker can give a talk any date.

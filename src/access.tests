@@ -116,7 +116,7 @@ fn use_talks(speaker: TestClient, listener: TestClient, name: Str) {
 
   spare = opened_talk(speaker, title)
   _ = speaker.send(
-    Server.talks.update(spare, Edit.of(sample_outline(title), sample_outline(title)))
+    Server.talks.update(spare, Edit.of(sample_outline(title), sample_outline(title)), run: 7)
   )
   speaker.send(closing(spare, has_enough_reports: false))
   closed = Standing { id: spare, stage: :closed, has_enough_reports: false }

@@ -94,3 +94,18 @@ test "two tabs that save one run at the same time make one talk of it" {
     expect timed_talk_count(ann) == 1
   })
 }
+
+test "the server takes a run as a new talk only once, and tells only its speaker that it has it" {
+  play(() => {
+    (ann, bo) = (joined("ann"), joined("bo"))
+    id = ann.send(Server.talks.create(sample_outline(), run: 7))
+    _ = ann.send(Server.talks.update(id, Edit.of(sample_outline(), sample_outline("Bosons"))))
+    expect ann.send(Server.talks.is_run_saved(7)) and not ann.send(Server.talks.is_run_saved(8))
+    expect ann.send(Server.talks.create(sample_outline(), run: 7)) fails e
+      and e.message == "These times are already saved."
+    expect ann.send(Server.talks.rehearse_again(id, sample_outline(), run: 7)) fails _
+
+    expect not bo.send(Server.talks.is_run_saved(7))
+    _ = bo.send(Server.talks.create(sample_outline(), run: 7))
+  })
+}

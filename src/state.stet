@@ -22,6 +22,9 @@ pub data Talk {
 
   // The id of the talk that began its series, even if that's been deleted. It's none if this did.
   begun_by: Text? = none,
+
+  // The id that the speaker's device gave the last timed run that was saved in it.
+  run: Int? = none,
 }
 
 // The speaker's id and the first talk's, so that two speakers' talks can't be in one series.
@@ -34,12 +37,14 @@ pub data TalkIndexes {
   open: store.Index<Text>,        // by speaker
   open_by_id: store.Index<Text>,  // which is the order that they were added in
   series: store.Index<SeriesKey>,
+  run: store.Index<(Text, Int)>,  // by speaker
 }
 
 pub TalkIndexes is store.Indexes<Text, Talk> {
   fn add_keys(edit self, id: Text, talk: Talk) {
     @speaker.add(talk.speaker_id)
     @series.add(talk.series(id))
+    if talk.run is some(run) { @run.add((talk.speaker_id, run)) }
     if talk.stage is :open {
       @open.add(talk.speaker_id)
       @open_by_id.add(id)

@@ -166,21 +166,36 @@ export query outline_to_edit(user: User, db: State, id: Text) -> OutlineToEdit {
   }
 }
 
+// A page that left before the reply to its save asks this, so that it doesn't offer the run again.
+export query is_run_saved(user: User, db: State, run: Int) -> Bool {
+  claim succeeds and result == access.has_saved_run(db, user, run)
+
+  access.has_saved_run(db, user, run)
+}
+
 fn check_ids(outline: Outline) {
   if not outline.has_distinct_ids() { fail calls.invalid("Two sections have the same id.") }
 }
 
-// Returns the new draft's id.
-export mutation create(user: User, edit db: State, edit tx: Tx, outline: Outline) -> Text {
+// Returns the new draft's id. Here and below, `run` is the timed run that the minutes come from.
+export mutation create(
+  user: User,
+  edit db: State,
+  edit tx: Tx,
+  outline: Outline,
+  run: Int? = none,
+) -> Text {
   claim succeeds
-    == ((old db).talks.count_by(it => it.speaker, user.id) < 300 and outline.has_distinct_ids())
+    == ((old db).talks.count_by(it => it.speaker, user.id) < 300
+      and outline.has_distinct_ids()
+      and not access.has_saved_run(old db, user, run))
   claim if succeeds {
-    db.talks.row(result) == state.Talk { speaker_id: user.id, outline, stage: :draft }
+    db.talks.row(result) == state.Talk { speaker_id: user.id, outline, stage: :draft, run }
       and (old db).talks.row(result) is none
       and db.talks.differs_only_at((old db).talks, result)
   }
 
-  add_draft(user, edit db, edit tx, outline, begun_by: none)
+  add_draft(user, edit db, edit tx, outline, run, begun_by: none)
 }
 
 // Adds a draft to the end of a talk's series, and returns its id.
@@ -190,53 +205,72 @@ export mutation rehearse_again(
   edit tx: Tx,
   id: Text,
   outline: Outline,
+  run: Int? = none,
 ) -> Text {
   claim succeeds
     == ((old db).talks.row(id)?.speaker_id == user.id
       and (old db).talks.count_by(it => it.speaker, user.id) < 300
-      and outline.has_distinct_ids())
+      and outline.has_distinct_ids()
+      and not access.has_saved_run(old db, user, run))
   claim if succeeds {
     db.talks.row(result) is some(added)
       and added.outline == outline
       and added.stage is :draft
+      and added.run == run
       and series.are_in_one_series(db.talks, id, result)
       and (old db).talks.row(result) is none
       and db.talks.differs_only_at((old db).talks, result)
   }
 
   (_, first_id) = access.own_talk(db, user, id).series(id)
-  add_draft(user, edit db, edit tx, outline, begun_by: first_id)
+  add_draft(user, edit db, edit tx, outline, run, begun_by: first_id)
 }
 
-fn add_draft(user: User, edit db: State, edit tx: Tx, outline: Outline, begun_by: Text?) -> Text {
+fn add_draft(
+  user: User,
+  edit db: State,
+  edit tx: Tx,
+  outline: Outline,
+  run: Int?,
+  begun_by: Text?,
+) -> Text {
   if db.talks.count_by(it => it.speaker, user.id) >= max_talks_each {
     fail calls.forbidden("You can keep up to {max_talks_each} talks. Delete one to make room.")
   }
 
+  if access.has_saved_run(db, user, run) { fail calls.invalid("These times are already saved.") }
   check_ids(outline)
   id = tx.new_id()
-  db.talks.insert(id, state.Talk { speaker_id: user.id, outline, begun_by })
+  db.talks.insert(id, state.Talk { speaker_id: user.id, outline, begun_by, run })
   id
 }
 
-export mutation update(user: User, edit db: State, id: Text, change: Edit<Outline>) -> Outline {
+export mutation update(
+  user: User,
+  edit db: State,
+  id: Text,
+  change: Edit<Outline>,
+  run: Int? = none,
+) -> Outline {
   claim succeeds
     == (may_edit(old db, user, id)
       and (old db).talks.row(id) is some(saved)
       and change.over(saved.outline) returns written
       and written.has_distinct_ids())
 
-  // Only the outline changes, so editing a draft can't show it to anyone.
+  // Only the outline and its run change, so editing a draft can't show it to anyone.
   claim if succeeds {
     (old db).talks.row(id) is some(saved)
       and change.over(saved.outline) returns written
       and result == written
-      and db.talks.row(id) == state.Talk { ..saved, outline: written }
+      and db.talks.row(id)
+        == state.Talk { ..saved, outline: written, run: if run is none { saved.run } else { run } }
       and db.talks.differs_only_at((old db).talks, id)
   }
 
   var talk = access.talk_to_edit(db, user, id)
   talk.outline = change.over(talk.outline)
+  if run is not none { talk.run = run }
   check_ids(talk.outline)
   db.talks.put(id, talk)
   talk.outline

@@ -13,7 +13,7 @@ import ./outline_fields { OutlineFields, add_section }
 import ./run_notices { ChangesSinceRun }
 import ./talk_parts { RehearsalNumber }
 import ./timed_outline { Typed }
-import ./timing { RunningStopwatch, fill, timing_of }
+import ./timing { ForgetOnceSaved, RunningStopwatch, fill, timing_of }
 
 view NewTalkScreen() at "/new" in Shell {
   live timing = timing_of(none)
@@ -34,8 +34,9 @@ view NewTalkScreen() at "/new" in Shell {
     edits={edit @draft}
     key={"1{@timing.suffix}"}
     on.submit={
-      id = await Server.talks.create(form)
-      @timing.set(none)
+      run = @timing.run_id
+      id = await Server.talks.create(form, run: run)
+      @timing.forget(run)
       router.replace("/talks/{id}")
     }
   >
@@ -55,6 +56,7 @@ view NewTalkScreen() at "/new" in Shell {
       </button>
     </footer>
   </form>
+  if @timing.run_id is some(run) { <ForgetOnceSaved run={run} timing={@timing}/> }
   <RunningStopwatch outline={edit @draft} saved={Typed {}} timing={@timing}/>
 }
 
@@ -64,6 +66,7 @@ view EditTalkScreen(id: Text) at "/talks/{id}/edit" in Shell {
   live timing = timing_of(id)
 
   <title>"Edit your talk"</title>
+  if @timing.run_id is some(run) { <ForgetOnceSaved run={run} timing={@timing}/> }
   if @saved.is_fixed and not @timing.is_pending {
     <h1>"Listeners have marked this outline, so it can't be changed now."</h1>
     <a href="/">"Go to the talks"</a>
@@ -84,8 +87,8 @@ view EditForm(id: Str, saved: OutlineToEdit, earlier: Rehearsal?, timing: timing
   // matched the plan. So at a clash it starts afresh from the run.
   live clashes = timing.timed.map(timed => timed.would_replace(@as_saved).join("")) else ""
 
-  fn leave_for(talk_id: Str) {
-    timing.set(none)
+  fn leave_for(talk_id: Str, ended_run: Int?) {
+    timing.forget(ended_run)
     router.push("/talks/{talk_id}")
   }
 
@@ -94,13 +97,14 @@ view EditForm(id: Str, saved: OutlineToEdit, earlier: Rehearsal?, timing: timing
     edits={edit @draft}
     key={"{id}{timing.suffix}{@clashes}"}
     on.submit={
+      run = timing.run_id
       if saved.is_fixed {
         // allow(unchecked-edit): this adds a talk, so there's nothing to overwrite.
-        leave_for(await Server.talks.rehearse_again(id, form))
+        leave_for(await Server.talks.rehearse_again(id, form, run: run), run)
         toasts.show("This is a new draft. The earlier talk keeps its reports.")
       } else {
-        await Server.talks.update(id, form)
-        leave_for(id)
+        await Server.talks.update(id, form, run: run)
+        leave_for(id, run)
       }
     }
   >
@@ -129,7 +133,7 @@ view EditForm(id: Str, saved: OutlineToEdit, earlier: Rehearsal?, timing: timing
         type="button"
         on.click={
           form.reset()
-          leave_for(id)
+          leave_for(id, timing.run_id)
         }
       >
         if saved.is_fixed { "Discard these times" } else { "Cancel" }

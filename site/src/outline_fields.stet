@@ -93,7 +93,12 @@ pub view OutlineFields(
       <TimingButton outline={@outline} saved={saved} timing={timing} is_open={is_open}/>
 
       // This stands for the whole list, since a notice of unsaved work quotes all of its text.
-      <output class="end muted" aria-label="Length" form-part={edit @outline.sections} tabindex="-1">
+      <output
+        class="end muted"
+        aria-label="Length"
+        form-part={edit @outline.sections}
+        tabindex="-1"
+      >
         "{@total} min in all"
       </output>
     </div>

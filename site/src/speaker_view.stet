@@ -14,7 +14,7 @@ import ./comparison_screen { CompareLink }
 import ./findings_view { FindingsView }
 import ./next_step { NextStep }
 import ./talk_parts { SectionList, TalkHeader }
-import ./timing { timing_of }
+import ./timing { ForgetOnceSaved, timing_of }
 
 pub view SpeakerView(talk: Talk, report_count: Int) {
   live standing = Standing {
@@ -26,6 +26,7 @@ pub view SpeakerView(talk: Talk, report_count: Int) {
   live is_finished = talk.stage is :closed and @standing.has_enough_reports
   live timing = timing_of(talk.id)
 
+  if @timing.run_id is some(run) { <ForgetOnceSaved run={run} timing={@timing}/> }
   <TalkHeader talk={talk}>
     <div class="row">
       if @is_finished { <CompareLink id={talk.id}/> }

@@ -5,6 +5,7 @@ import icons { Icon }
 import storage
 import widgets/toasts
 import ../../share/outline { Outline, SectionMinutes }
+import ../../src/talks
 import ./stopwatch { Run, Stopwatch }
 import ./timed_outline { Row, TimedOutline, Typed }
 
@@ -19,6 +20,7 @@ pub helper timing_of(talk_id: Str?) {
   live has_timed_draft = storage.slot("unsaved times at {@editor}", false)
 
   pub live timed = @kept.value
+  pub live run_id = @timed?.id
   pub live bare_run = @kept_bare_run.value
 
   pub live is_pending = @timed is not none
@@ -40,6 +42,22 @@ pub helper timing_of(talk_id: Str?) {
       if is_current { it = copy to }
       is_current
     })
+  }
+
+  // Another tab may have begun a later run meanwhile, which stays.
+  pub fn forget(run: Int?) {
+    if run == @run_id { set(none) }
+  }
+}
+
+// Ends a run once the server has it, since the page that saved it may not have stayed to hear that.
+pub view ForgetOnceSaved(run: Int, timing: timing_of) {
+  live is_saved = Server.talks.is_run_saved(run)
+
+  task forget {
+    run while @is_saved == true
+
+    timing.forget(run)
   }
 }
 
@@ -98,7 +116,7 @@ pub view RunningStopwatch(
 ) {
   // A run from an earlier release takes over the form's outline at its next step.
   live shown = timing.timed else timing.bare_run.map(run => TimedOutline {
-    id: 0,
+    id: run.started.ms(),
     base: saved,
     typed: typed_in(@outline),
     run,
