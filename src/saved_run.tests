@@ -109,3 +109,32 @@ test "the server takes a run as a new talk only once, and tells only its speaker
     _ = bo.send(Server.talks.create(sample_outline(), run: 7))
   })
 }
+
+// ## On the talk's screen
+
+fn mentions_a_run(tab: BrowserTab) -> Bool {
+  is_linked = tab.is_visible("Back to your timed run")
+  expect tab.has_text(css("main"), "unsaved times") == is_linked
+  is_linked
+}
+
+test "a talk's screen points to unsaved times, and asks before opening, until they're dealt with" {
+  is_saved = each(true, false)
+  play(() => {
+    Rehearsing { ann, id, tab } = rehearsing([2, 9, 7, 3])
+    tab.back()
+    expect mentions_a_run(tab)
+    tab.click("Open for reports")
+    tab.click("Cancel")
+    expect ann.send(Server.talks.get(id)).stage is :draft
+
+    tab.click("Back to your timed run")
+    if not is_saved { tab.reload() }
+    tab.click(if is_saved { "Save" } else { "Discard these times" })
+    expect saved_talks(ann) == [if is_saved { as_timed } else { as_planned }]
+    expect not mentions_a_run(tab)
+    wait(1s)
+    tab.click("Open for reports")
+    expect ann.send(Server.talks.get(id)).stage is :open
+  })
+}
