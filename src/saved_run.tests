@@ -8,6 +8,7 @@ import ./kept_run {
   Rehearsing, as_planned, as_timed, rehearsing, saved_talks, speak_for, type_new_talk,
 }
 import ./main { play }
+import ./stages { closing }
 import ./talks
 
 with scenarios, test_tabs
@@ -136,5 +137,36 @@ test "a talk's screen points to unsaved times, and asks before opening, until th
     wait(1s)
     tab.click("Open for reports")
     expect ann.send(Server.talks.get(id)).stage is :open
+  })
+}
+
+type Stand = draft | open | closed | open_with_a_report | closed_with_a_report
+
+test "at any stage a run is mentioned until it's over, and opening asks if that could fix the times" {
+  set_time_limit(5m)
+  (stand, is_finished) = (each(Stand.all), each(false, true))
+  play(() => {
+    run = rehearsing(if is_finished { [1, 1, 1, 1] } else { [1] })
+    if stand is :open | :closed { run.ann.send(Server.stages.open(run.id)) }
+    if stand is :open_with_a_report | :closed_with_a_report { run.open_and_report() }
+    if stand is :closed | :closed_with_a_report {
+      run.ann.send(closing(run.id, has_enough_reports: false))
+    }
+
+    tab = run.ann.open_tab("/talks/{run.id}")
+    expect mentions_a_run(tab)
+    expect not mentions_a_run(run.ann.open_tab("/talks/{run.id}", browser: "phone"))
+    if stand is :draft | :closed | :closed_with_a_report {
+      tab.click(if stand is :draft { "Open for reports" } else { "Reopen for reports" })
+      expect tab.is_visible("Open it anyway") == (stand is :draft | :closed)
+      if stand is :draft | :closed { tab.click("Open it anyway") }
+      expect run.ann.send(Server.talks.get(run.id)).stage is :open and mentions_a_run(tab)
+    }
+
+    run.tab.reload()
+    run.tab.click(if is_finished { "Discard these times" } else { "Discard this run" })
+    expect not mentions_a_run(tab)
+    tab.reload()
+    expect not mentions_a_run(tab)
   })
 }
