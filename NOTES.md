@@ -56,7 +56,8 @@ Series
 - Where a run's outline and an edit elsewhere have changed the same thing, the run's stands, and the editor names what saving would replace. A time always counts as a change.
 - What's typed after Finish belongs to its tab, as other typing does. If the talk is edited elsewhere meanwhile, it may only be quoted, beside the run's own times.
 - "Discard this run" leaves what the form had before it, unless a report has fixed the outline and there are no earlier times to keep.
-- If a report fixes the outline while it's being timed, or before the times are saved, the editor stays. The speaker can keep what it shows, with its date and any unsaved edits, as a new draft, which has to meet the usual limits. Until they keep or discard it, the talk's screen on that device links back to it.
+- If a report fixes the outline while it's being timed, or before the times are saved, the editor stays. The speaker can keep what it shows, with its date and any unsaved edits, as a new draft, which has to meet the usual limits.
+- While a device has a talk's run or its unsaved times, the talk's screen there says so and links back to them. Opening or reopening the talk there asks first, if it has no reports. Cancel in the editor discards the times too.
 - A talk's date is only a label. Reports are taken from when the speaker opens the talk until they close it.
 - A talk can be closed with fewer than five reports, which shows no curves, and reopened to collect more.
 - The speaker sees the count of reports rise, since they need it to know when to close.

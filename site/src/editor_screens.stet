@@ -10,7 +10,7 @@ import ../../src/comparisons
 import ../../src/talks { OutlineToEdit }
 import ./layout { Shell }
 import ./outline_fields { OutlineFields, add_section }
-import ./run_notices { ChangesSinceRun }
+import ./run_notices { ChangesSinceRun, UnsavedTimesNotice }
 import ./talk_parts { RehearsalNumber }
 import ./timed_outline { Typed }
 import ./timing { ForgetOnceSaved, RunningStopwatch, fill, timing_of }
@@ -124,6 +124,8 @@ view EditForm(id: Str, saved: OutlineToEdit, earlier: Rehearsal?, timing: timing
       <p class="alert warning" role="status">
         "Listeners have marked this outline, so it's fixed. You can keep this title and these sections, with the times that you took, as a new draft."
       </p>
+    } else if timing.is_pending and timing.timed?.run is none {
+      <UnsavedTimesNotice on.discard={leave_for(id, timing.run_id)}/>
     }
     <footer>
       <button class="primary">

@@ -7,22 +7,29 @@ import widgets/toasts
 import ../../share/report { min_reports }
 import ../../src/stages { Standing }
 
-pub view NextStep(standing: Standing, report_count: Int) {
+pub view NextStep(standing: Standing, report_count: Int, has_unsaved_run: Bool) {
+  // Once there's a report, the times are fixed already.
+  live asks_first = has_unsaved_run and report_count == 0
+
   <aside class="card">
     match standing.stage {
-      :draft => <WhileDraft id={standing.id}/>
+      :draft => <WhileDraft id={standing.id} asks_first={@asks_first}/>
       :open => <WhileOpen standing={standing} report_count={report_count}/>
-      :closed => <ClosedEarly id={standing.id} report_count={report_count}/>
+      :closed => <ClosedEarly
+        id={standing.id}
+        report_count={report_count}
+        asks_first={@asks_first}
+      />
     }
   </aside>
 }
 
-view WhileDraft(id: Str) {
+view WhileDraft(id: Str, asks_first: Bool) {
   <h2>"A draft that only you can see"</h2>
   <p>
     "Before you open it, make the times match how the talk went. They're fixed when the first report comes in, and Edit has a stopwatch to help."
   </p>
-  <button class="primary" on.click={await Server.stages.open(id)}>"Open for reports"</button>
+  <OpenButton id={id} asks_first={asks_first}>"Open for reports"</OpenButton>
 }
 
 view WhileOpen(standing: Standing, report_count: Int) {
@@ -41,11 +48,11 @@ view WhileOpen(standing: Standing, report_count: Int) {
   }
 }
 
-view ClosedEarly(id: Str, report_count: Int) {
+view ClosedEarly(id: Str, report_count: Int, asks_first: Bool) {
   <h2>"Closed, with too few reports"</h2>
   <ReportCount count={report_count}/>
   <p>"The curves take at least {min_reports} reports, so that no one listener stands out."</p>
-  <button class="primary" on.click={await Server.stages.open(id)}>"Reopen for reports"</button>
+  <OpenButton id={id} asks_first={asks_first}>"Reopen for reports"</OpenButton>
 }
 
 // A seat for each report, and an empty one for each that's still needed.
@@ -56,6 +63,24 @@ view ReportCount(count: Int) {
       <span class.taken={seat < count}><Icon name={icons.user}/></span>
     }
   </div>
+}
+
+view OpenButton(id: Str, asks_first: Bool, children: view()) {
+  <button
+    class="primary"
+    on.click={
+      is_sure = not asks_first
+        or await dialog.confirm(
+          "Open it without saving your timed run?",
+          detail: "The first report will fix the times that are saved now. After that, your run can only be kept as a new draft.",
+          accept: "Open it anyway",
+        )
+
+      if is_sure { await Server.stages.open(id) }
+    }
+  >
+    children()
+  </button>
 }
 
 view FinishButton(standing: Standing) {

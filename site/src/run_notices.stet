@@ -1,5 +1,34 @@
 // What a speaker is told about a timed run that hasn't been saved.
+import icons { Icon }
 import ./timed_outline { TimedOutline, Typed }
+
+// This is for the talk's own screen, which shows the times that are saved.
+pub view UnsavedRunNotice(talk_id: Str) {
+  <div class="alert warning row run-notice">
+    <p role="status">"This talk has unsaved times, from a run on this device."</p>
+    <a class="button" href="/talks/{talk_id}/edit">
+      <Icon name={icons.timer}/>
+      "Back to your timed run"
+    </a>
+  </div>
+}
+
+// This goes in the editor's form.
+pub view UnsavedTimesNotice(on.discard) {
+  <div class="alert row run-notice">
+    <p>"These times are from your timed run, and aren't saved yet."</p>
+    <button
+      type="button"
+      class="small"
+      on.click={
+        form.reset()
+        on.discard()
+      }
+    >
+      "Discard these times"
+    </button>
+  </div>
+}
 
 // Says what has been saved from elsewhere since the run began.
 pub view ChangesSinceRun(timed: TimedOutline, saved: Typed, is_fixed: Bool) {

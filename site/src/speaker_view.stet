@@ -13,6 +13,7 @@ import ../../src/talks { Talk }
 import ./comparison_screen { CompareLink }
 import ./findings_view { FindingsView }
 import ./next_step { NextStep }
+import ./run_notices { UnsavedRunNotice }
 import ./talk_parts { SectionList, TalkHeader }
 import ./timing { ForgetOnceSaved, timing_of }
 
@@ -33,22 +34,21 @@ pub view SpeakerView(talk: Talk, report_count: Int) {
       if report_count == 0 {
         <a class="button ghost" href="/talks/{talk.id}/edit"><Icon name={icons.pencil}/>"Edit"</a>
       } else {
-        if @timing.is_pending {
-          <a class="button" href="/talks/{talk.id}/edit">
-            <Icon name={icons.timer}/>
-            "Back to your timed run"
-          </a>
-        }
         <RehearseAgainButton id={talk.id} outline={talk.outline}/>
       }
       <DeleteButton standing={@standing}/>
     </div>
   </TalkHeader>
+  if @timing.is_pending { <UnsavedRunNotice talk_id={talk.id}/> }
   if @is_finished {
     <Results talk={talk}/>
   } else {
     <div class="with-aside">
-      <NextStep standing={@standing} report_count={report_count}/>
+      <NextStep
+        standing={@standing}
+        report_count={report_count}
+        has_unsaved_run={@timing.is_pending}
+      />
       <div class="stack">
         <h2>"Sections"</h2>
         <SectionList sections={talk.outline.sections}/>
