@@ -190,3 +190,13 @@ test "a run that's discarded doesn't come back, and another talk's editor doesn'
     expect tab.count(css("[role=timer]")) == 0 and tab.is_visible("20 min in all")
   })
 }
+
+test "the keyboard is at the sections when the stopwatch closes" {
+  button = each("Finish", "Discard this run")
+  play(() => {
+    tab = joined("ann").open_tab("/new")
+    tab.click("Time it as I speak")
+    tab.press_in(button, "enter")
+    expect tab.is_focused(css("fieldset"))
+  })
+}

@@ -3,7 +3,7 @@ fieldset { display: grid; gap: .75rem; min-width: 0; margin-block: .5rem }
 legend { font: 600 1.3rem var(--font-heading) }
 fieldset p { margin: 0 }
 
-/* The focus can land here when the stopwatch closes, since an open talk disables its button. */
+/* The focus lands here when the stopwatch closes. */
 fieldset:focus-visible { border-radius: 2px; outline-width: 1px; outline-offset: .625rem }
 
 .section-fields {

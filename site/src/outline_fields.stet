@@ -60,7 +60,7 @@ pub view OutlineFields(
     <Field label="Title" value={edit @outline.title} required autocomplete="off"/>
     <Field label="Date" type="date" value={edit @outline.date} required/>
   </div>
-  <fieldset tabindex="-1">
+  <fieldset id="sections" tabindex="-1">
     <legend>"Sections, in order"</legend>
     <p class="muted">
       "Name them as the audience will remember them. Short sections give sharper answers."

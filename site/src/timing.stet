@@ -86,7 +86,6 @@ pub fn fill(edit outline: Draft<Outline>, typed: Typed) {
 pub view TimingButton(outline: Draft<Outline>, saved: Typed, timing: timing_of, is_open: Bool) {
   <button
     type="button"
-    id="time-it"
     class="ghost"
     disabled={is_open or outline.sections.is_empty()}
     on.click={
@@ -130,6 +129,7 @@ pub view RunningStopwatch(
 
   fn finish(timed: TimedOutline, lengths: [SectionMinutes]) {
     if not step(timed.finished(lengths)) { return }
+    Window.focus("sections")
     toasts.show(
       if is_fixed {
         "The outline is fixed now, but you can keep these times as a new draft."
@@ -141,6 +141,7 @@ pub view RunningStopwatch(
 
   // What the form had before the run stays, whether that's an earlier run's times or just typing.
   fn discard(timed: TimedOutline) {
+    Window.focus("sections")
     if timed.has_times {
       timing.set(TimedOutline { ..timed, run: none })
     } else if timing.set(none) and not is_fixed {
