@@ -5,7 +5,7 @@ import test_tabs { BrowserTab, css }
 import server/scenarios { TestClient, wait }
 import ../share/outline { Outline, Section, Sections, sample_outline }
 import ../share/report { Report }
-import ./account { joined }
+import ./account { joined, sign_in_by_form }
 import ./main { play }
 import ./reports { sending }
 import ./talks
@@ -51,6 +51,7 @@ pub fn type_new_talk(ann: TestClient) -> BrowserTab {
 type Start = next_day | ten_to_midnight
 
 test "a run on a new talk goes on with its whole outline, though the date has changed" {
+  set_time_limit(2m)
   (start, is_reloaded) = (each(Start.all), each(true, false))
   play(() => {
     ann = joined("ann")
@@ -92,6 +93,20 @@ test "a second tab on a new talk shows the same run, and the next new talk is em
     tab.click("New talk")
     expect tab.value("Title") == "" and tab.is_visible("5 min in all")
     expect stopwatch_of(tab).is_empty() and not tab.has_text(css("main"), "Braiding")
+  })
+}
+
+test "a new talk says that its times are unsaved, until they're discarded" {
+  button = each("Discard these times", "Cancel")
+  play(() => {
+    ann = joined("ann")
+    tab = type_new_talk(ann)
+    tab.click("Time it as I speak")
+    speak_for(tab, [1, 1, 1])
+    second = ann.open_tab("/new")
+    expect second.is_visible("These times are from your timed run, and aren't saved yet.")
+    second.click(button)
+    expect tab.value("Title") == "" and not tab.is_visible("Discard these times")
   })
 }
 
@@ -247,6 +262,30 @@ test "times outlast a second run that's discarded, and a killed browser" {
   })
 }
 
+test "a run that's timed with no network is saved once that's back" {
+  play(() => {
+    run = rehearsing([1, 1, 1, 1])
+    run.tab.set_network(:offline)
+    run.tab.click("Time it as I speak")
+    speak_for(run.tab, [2, 9, 7, 3])
+    run.tab.click("Save")
+    wait(1m)
+    run.tab.set_network(:ok)
+    run.tab.click("Save")
+    expect saved_talks(run.ann) == [as_timed]
+  })
+}
+
+test "a run goes on if the session ends and the speaker signs in on the spot" {
+  play(() => {
+    run = rehearsing([2])
+    _ = run.ann.post("/_calls/sign_out", "")
+    wait(1m)
+    sign_in_by_form(run.tab, "ann", "a-password")
+    expect stopwatch_of(run.tab)[..2] == ["Section 2 of 4", "Braiding"]
+  })
+}
+
 test "a tab that has missed the end of a run can't undo it" {
   play(() => {
     run = rehearsing([2, 9, 7])
@@ -299,6 +338,25 @@ test "the times are kept though a section was renamed while the editor was close
     run.open_and_report()
     run.tab.click("Keep as a new draft")
     expect saved_talks(run.ann)[1..] == ["Anyons: Motivation 2, Fusion 9, Results 7, Outlook 3"]
+  })
+}
+
+test "so are those that an earlier release left in the form" {
+  play(() => {
+    run = rehearsing([])
+    run.tab.click("Discard this run")
+    for position, minutes in [2, 9, 7, 3] {
+      run.tab.type("Minutes of section {position + 1}", "{minutes}")
+    }
+
+    run.tab.store(:local, "unsaved times at talks/{run.id}/edit", "true")
+    run.tab.back()
+    run.open_and_report()
+    run.tab.click("Back to your timed run")
+    run.tab.click("Keep as a new draft")
+    expect saved_talks(run.ann) == [as_planned, as_timed]
+    run.tab.visit("/talks/{run.id}")
+    expect not run.tab.is_visible("Back to your timed run")
   })
 }
 

@@ -24,6 +24,11 @@ view NewTalkScreen() at "/new" in Shell {
     add_section(edit new, 0)
   })
 
+  fn leave() {
+    @timing.set(none)
+    router.push("/")
+  }
+
   <title>"New talk"</title>
   <hgroup>
     <h1>"New talk"</h1>
@@ -42,14 +47,14 @@ view NewTalkScreen() at "/new" in Shell {
   >
     <OutlineFields outline={edit @draft} timing={@timing}/>
     <drafts.Autosave name="outline{@timing.suffix}"/>
+    if @timing.has_unsaved_times { <UnsavedTimesNotice on.discard={leave()}/> }
     <footer>
       <button class="primary">"Save draft"</button>
       <button
         type="button"
         on.click={
           form.reset()
-          @timing.set(none)
-          router.push("/")
+          leave()
         }
       >
         "Cancel"
@@ -124,7 +129,7 @@ view EditForm(id: Str, saved: OutlineToEdit, earlier: Rehearsal?, timing: timing
       <p class="alert warning" role="status">
         "Listeners have marked this outline, so it's fixed. You can keep this title and these sections, with the times that you took, as a new draft."
       </p>
-    } else if timing.is_pending and timing.timed?.run is none {
+    } else if timing.has_unsaved_times {
       <UnsavedTimesNotice on.discard={leave_for(id, timing.run_id)}/>
     }
     <footer>

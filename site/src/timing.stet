@@ -23,16 +23,16 @@ pub helper timing_of(talk_id: Str?) {
   pub live run_id = @timed?.id
   pub live bare_run = @kept_bare_run.value
 
-  pub live is_pending = @timed is not none
-    or @bare_run is not none
+  pub live has_unsaved_times = @timed?.has_times == true
     or (@has_timed_draft.value and drafts.all.any(draft => draft.path == "/{@editor}"))
+
+  pub live is_pending = @has_unsaved_times or @timed is not none or @bare_run is not none
 
   // This ends the form's key and its draft's name. So every tab's form starts afresh from a run,
   // and typing that was done without it can't be put back in its place.
   pub live suffix = if @timed is some(timed) { " of run {timed.id}" } else { "" }
 
-  // Returns false, and does nothing, if another tab has made a change that this one hasn't heard
-  // of.
+  // Returns false, and leaves the run alone, if another tab has changed it unnoticed.
   pub fn set(to: TimedOutline?) -> ignorable Bool {
     if @bare_run is not none { @kept_bare_run.set(none) }
     if @has_timed_draft.value { @has_timed_draft.set(false) }
@@ -94,7 +94,7 @@ pub view TimingButton(outline: Draft<Outline>, saved: Typed, timing: timing_of, 
         base: saved,
         typed: typed_in(outline),
         run: Run { started: Clock.now() },
-        has_times: timing.timed?.has_times else false,
+        has_times: timing.has_unsaved_times,
       }
 
       // The run has what was typed now, so the form's own draft of that goes.
