@@ -22,7 +22,7 @@ fieldset:focus-visible { border-radius: 2px; outline-width: 1px; outline-offset:
 
 @media (max-width: 40rem) {
   .heading-fields { grid-template-columns: 1fr }
-  .section-fields { grid-template-columns: minmax(0, 1fr) 4.75rem auto; gap: .25rem }
+  .section-fields { grid-template-columns: minmax(0, 1fr) 5.5rem auto; gap: .25rem }
   .section-fields > :global(.section-number) { display: none }
   .hint { grid-column: 1 / -1; margin-top: 0 }
 }
