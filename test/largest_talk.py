@@ -3,6 +3,7 @@
 # each have as many stretches as there's room for. It's given twice, at the two ends of the longest
 # series. The script then kills the server, and reads the findings and the comparison from a new one,
 # which has no open joining. One listener clears both talks away, and takes back a report on one.
+# Every rehearsal comes from a timed run.
 import tempfile
 
 from built_server import Person, start, wait_until_up
@@ -35,9 +36,9 @@ with tempfile.TemporaryDirectory() as folder:
         wait_until_up()
         speaker = Person("speaker", folder)
         listeners = [Person(f"listener{number}", folder) for number in range(LISTENERS)]
-        talk = last = speaker.call("talks/create", outline=OUTLINE)
-        for _ in range(299):
-            last = speaker.call("talks/rehearse_again", id=last, outline=OUTLINE)
+        talk = last = speaker.call("talks/create", outline=OUTLINE, run=299)
+        for run in range(299):
+            last = speaker.call("talks/rehearse_again", id=last, outline=OUTLINE, run=run)
         absent = Person("absent", folder)
         speaker.call("stages/open", id=talk)
         report = send_report(absent, talk, "outsider")
@@ -53,6 +54,7 @@ with tempfile.TemporaryDirectory() as folder:
         compared = speaker.call("comparisons/get", id=last, earlier_id=talk)
         for_hints = speaker.call("comparisons/latest_before", id=last)
         listed = speaker.call("talks/overview")["mine"]
+        saved_runs = [run for run in range(301) if speaker.call("talks/is_run_saved", run=run)]
         absent.call("absences/undo", talk_id=last)
         cleared = [absent.call("talks/get", id=id)["is_cleared_away"] for id in (talk, last)]
     finally:
@@ -69,4 +71,5 @@ assert [section["position"] for section in found["ranking"][:10]] == list(range(
 assert compared["earlier"] == for_hints == {"number": 1, "outline": OUTLINE, "found": found}
 assert compared["later"] == {"number": 300, "outline": OUTLINE, "found": found}
 assert [talk["place"] for talk in listed] == [{"number": 300 - n, "count": 300} for n in range(300)]
+assert saved_runs == list(range(300))
 assert cleared == [True, False]
