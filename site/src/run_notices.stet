@@ -19,7 +19,7 @@ pub view UnsavedTimesNotice(on.discard) {
     <p>"These times are from your timed run, and aren't saved yet."</p>
     <button
       type="button"
-      class="small"
+      class="link"
       on.click={
         form.reset()
         on.discard()
