@@ -73,7 +73,7 @@ Series
 - Someone who gets lost twice in one section counts there as one listener, with the minutes of both stretches. The same goes for coming back.
 - A section that lost just one listener still shows its details: their minutes and reason, and their group if the groups are shown.
 - Sections that cost the same share a rank, and are listed in the talk's order. Those that lost nobody aren't listed.
-- An unsent report, an unsaved outline or a running stopwatch is kept on the device through a reload, until its author signs out.
+- An unsent report, an unsaved outline or a running stopwatch is kept on the device through a reload, until its author signs out or their session ends. Signing in again on the spot keeps it.
 - If the sections change under a listener's unsent marks, even while they're away from the page, their report is refused once, and they're asked to check it. So it is whenever the page can't tell which sections they marked. Each tab's marks are judged by themselves.
 - Withdrawing a report, or taking it back by "I wasn't there", clears its form on that device, with any changes that weren't saved. Someone who has sent no report isn't asked, so their unsent marks are kept.
 - Where a chart is too narrow for every section's number and starting minute, it shows some of each, spread along the talk.

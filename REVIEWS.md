@@ -1,4 +1,5 @@
 # Reviews
+The bugs below have been fixed, apart from the first review's fourth, on Withdraw. The owner has settled the questions. A talk's screen now mentions unsaved times, and README.md gives the rest as limits.
 
 ## 2027-01-09, at d46f907
 ### What was tried
