@@ -39,7 +39,10 @@ pub view Stopwatch(
   var now = Clock.now()
   live current = run.ends.size
 
+  // This starts over with each section, whose clock would otherwise lag by up to a second.
   task tick {
+    restart on @current
+
     loop {
       await sleep(1s)
       @now = Clock.now()
