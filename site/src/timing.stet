@@ -141,14 +141,17 @@ pub view RunningStopwatch(
 
   // What the form had before the run stays, whether that's an earlier run's times or just typing.
   fn discard(timed: TimedOutline) {
-    Window.focus("sections")
     if timed.has_times {
       timing.set(TimedOutline { ..timed, run: none })
-    } else if timing.set(none) and not is_fixed {
+    } else {
+      // With a fixed outline, the editor goes too.
+      if not timing.set(none) or is_fixed { return }
       typed = timed.over(saved)
       await next_draw()
       fill(edit @outline, typed)
     }
+
+    Window.focus("sections")
   }
 
   if @shown is some(timed) and timed.run is some(run) and run.ends.size < timed.typed.rows.size {
