@@ -9,7 +9,7 @@ import ./main { play }
 import ./people { id_of }
 import ./reports { reporting, saved_report, sending }
 import ./results
-import ./stages { Standing, audience_of, closing, opened_talk }
+import ./stages { audience_of, closing, deleting, opened_talk }
 import ./talks { listed_for }
 
 with scenarios
@@ -88,8 +88,7 @@ test "deleting a talk deletes its own record of who wasn't there, and no other" 
     for id in [copy anyons, copy magnons] { bo.send(clearing(id)) }
     expect stored_rows("absences").size == 2
 
-    standing = Standing { id: anyons, stage: :open, has_enough_reports: false }
-    ann.send(Server.stages.delete(Seen.of(standing)))
+    ann.send(deleting(anyons, :open))
     bo_id = id_of(signed_in("admin"), "bo")
     rows = stored_rows().map(row => "{row.key} {row.value}")
     expect rows.count(row => row.contains(bo_id) and row.contains(anyons)) == 0
@@ -228,7 +227,6 @@ test "nor can they tell a report that was taken back from one that was withdrawn
     )
 
     _ = listed_for(bo)  // He reads the secret now, since it goes with the talk.
-    standing = Standing { id: anyons, stage: :open, has_enough_reports: false }
-    if is_deleted { ann.send(Server.stages.delete(Seen.of(standing))) }
+    if is_deleted { ann.send(deleting(anyons, :open)) }
   })
 }

@@ -10,7 +10,7 @@ import ./main { play }
 import ./people { invited }
 import ./reports { reporting }
 import ./results
-import ./stages { Standing, audience_of, closing, opened_talk }
+import ./stages { audience_of, closing, deleting, opened_talk }
 import ./talks
 
 // This fails if a user can see or change what's another's, or use what's only for staff. It finds
@@ -119,6 +119,5 @@ fn use_talks(speaker: TestClient, listener: TestClient, name: Str) {
     Server.talks.update(spare, Edit.of(sample_outline(title), sample_outline(title)), run: 7)
   )
   speaker.send(closing(spare, has_enough_reports: false))
-  closed = Standing { id: spare, stage: :closed, has_enough_reports: false }
-  speaker.send(Server.stages.delete(Seen.of(closed)))
+  speaker.send(deleting(spare, :closed))
 }

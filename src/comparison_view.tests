@@ -138,8 +138,8 @@ test "no comparison is offered unless both are finished" {
   (earlier_count, later_count, is_open) = each((8, 5, true), (8, 4, false), (4, 5, false))
   play(() => {
     anyons = two_drafts()
-    anyons.close_with(anyons.first, first_audience()[..earlier_count])
-    anyons.hear(anyons.second, second_audience()[..later_count])
+    anyons.audience.hear_and_close(anyons.first, first_audience()[..earlier_count])
+    anyons.audience.hear(anyons.second, second_audience()[..later_count])
     if not is_open {
       anyons.ann.send(closing(anyons.second, has_enough_reports: later_count == 5))
     }
@@ -154,7 +154,7 @@ test "a group that was chosen isn't carried to a comparison that doesn't offer i
   play(() => {
     anyons = two_finished(later_reports: List.filled(5, Report { background: :specialist }))
     third = anyons.ann.send(Server.talks.rehearse_again(anyons.first, sample_outline()))
-    anyons.close_with(third, first_audience())
+    anyons.audience.hear_and_close(third, first_audience())
     tab = anyons.ann.open_tab("/talks/{third}/compare/{anyons.first}")
     tab.click("Outsiders")
     tab.click("Outlook")
@@ -182,7 +182,7 @@ test "a third, copied from the first, is compared with either, until they're del
     tab.click("Save")
     third = Text(tab.address().strip_prefix("/talks/") else panic("that's its screen"))
     lost = Report { background: :outsider, stretches: spans([(4, 9)]) }
-    anyons.close_with(third, List.filled(4, Report { background: :outsider }) + [lost])
+    anyons.audience.hear_and_close(third, List.filled(4, Report { background: :outsider }) + [lost])
     tab.reload()
     expect tab.is_visible("Rehearsal 3 of 3")
     tab.click("Compare with rehearsal 2")
@@ -255,7 +255,7 @@ test "the largest table fits a phone, and can be read to its last row" {
         sections: Sections(sections),
       })))
 
-      anyons.close_with(id, first_audience())
+      anyons.audience.hear_and_close(id, first_audience())
     }
 
     tab = comparing(anyons)

@@ -1,5 +1,5 @@
 // Scenes in which some people take as much of the server as they can.
-import calls { Edit, Seen }
+import calls { Edit }
 import tasks
 import test_tabs { css }
 import server/scenarios { TestClient, wait }
@@ -8,7 +8,7 @@ import ./absences { clearing }
 import ./account { joined, signed_in }
 import ./main { play }
 import ./people { id_of }
-import ./stages { Standing, closing, opened_talk }
+import ./stages { closing, deleting, opened_talk }
 import ./talks
 
 with scenarios
@@ -85,8 +85,7 @@ test "one speaker can't add talks without end, and makes room by deleting one" {
       and e.kind is :forbidden
     _ = joined("ann").send(adding)
 
-    first = Standing { id: ids[0], stage: :draft, has_enough_reports: false }
-    eve.send(Server.stages.delete(Seen.of(first)))
+    eve.send(deleting(ids[0], :draft))
     _ = eve.send(adding)
     expect eve.send(Server.talks.overview()).mine.size == 300
   })

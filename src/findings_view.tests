@@ -13,8 +13,7 @@ import ../share/report { Report }
 import ../share/stretches { Minute, spans }
 import ./account { join_by_form, joined }
 import ./main { play }
-import ./results { finished_talk }
-import ./stages { opened_talk }
+import ./stages { finished_talk, opened_talk }
 
 with scenarios, test_tabs
 

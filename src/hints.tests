@@ -9,8 +9,7 @@ import ./account { joined, signed_in }
 import ./comparisons { Anyons, two_drafts, two_finished }
 import ./main { play }
 import ./reports { reporting }
-import ./results { finished_talk }
-import ./stages
+import ./stages { finished_talk, new_audience }
 import ./talks
 
 with scenarios, test_tabs
@@ -26,12 +25,12 @@ const outlook_hint: Text = "Rank 3 in rehearsal 1, costing 0.3 min a listener"
 // Ann finishes her first rehearsal, and chooses "Rehearse again".
 fn reworking() -> (Anyons, BrowserTab) {
   ann = joined("ann")
-  first = finished_talk(ann, first_audience())
+  (first, audience) = (ann.send(Server.talks.create(sample_outline())), new_audience(ann, 8))
+  audience.hear_and_close(first, first_audience())
   tab = ann.open_tab("/talks/{first}")
   tab.click("Rehearse again")
   second = copy ann.send(Server.talks.overview()).mine[0].id
-  listeners = List.filled_by(8, number => signed_in("listener{number}"))
-  (Anyons { ann, listeners, first, second }, tab)
+  (Anyons { ann, audience, first, second }, tab)
 }
 
 test "a section keeps its hint when it's renamed, retimed or moved, and an added one has none" {
@@ -63,7 +62,7 @@ test "a section that's added under a removed one's title is new" {
     expect hints(tab) == ["1", motivation_hint, "2", braiding_hint, "3", outlook_hint, "4"]
 
     tab.click("Save")
-    anyons.close_with(anyons.second, List.filled(5, Report { background: :outsider }))
+    anyons.audience.hear_and_close(anyons.second, List.filled(5, Report { background: :outsider }))
     tab.reload()
     tab.click("Compare with rehearsal 1")
     expect tab.texts(css(".comparison tbody tr"))[3..5]
@@ -76,9 +75,9 @@ test "there are no hints from a rehearsal that was closed with four reports, or 
   play(() => {
     anyons = two_drafts()
     if is_first_edited {
-      anyons.close_with(anyons.second, second_audience())
+      anyons.audience.hear_and_close(anyons.second, second_audience())
     } else {
-      anyons.close_with(anyons.first, first_audience()[..4])
+      anyons.audience.hear_and_close(anyons.first, first_audience()[..4])
     }
 
     id = if is_first_edited { anyons.first } else { anyons.second }
@@ -89,7 +88,7 @@ test "there are no hints from a rehearsal that was closed with four reports, or 
 
 test "hints come from the latest finished rehearsal, whichever was copied, and only to its speaker" {
   play(() => {
-    Anyons { ann, listeners, first, second } = two_finished()
+    Anyons { ann, audience, first, second } = two_finished()
     third = ann.send(Server.talks.rehearse_again(first, sample_outline()))
     expect hints(ann.open_tab("/talks/{third}/edit")) == [
       "1",
@@ -101,7 +100,7 @@ test "hints come from the latest finished rehearsal, whichever was copied, and o
       "4",
     ]
 
-    for other in [copy listeners[0], signed_in("admin")] {
+    for other in [copy audience.listeners[0], signed_in("admin")] {
       expect other.send(Server.comparisons.latest_before(second)) fails e and e.kind is :forbidden
     }
   })
@@ -118,12 +117,13 @@ test "a section whose cost rounds to nothing isn't said to have lost nobody" {
   })
 }
 
-// A talk that was saved before there were series is read just as a new one is saved.
+// The namesake is finished, and has the same title and sections, but isn't a rehearsal of this
+// talk. So it mustn't be numbered with the others, or give the hints.
 test "a timed run that's kept is the next rehearsal, and a talk of the same name stays apart" {
   play(() => {
     (anyons, tab) = reworking()
     namesake = anyons.ann.send(Server.talks.create(sample_outline()))
-    anyons.close_with(namesake, first_audience()[..5])
+    anyons.audience.hear_and_close(namesake, first_audience()[..5])
     tab.click("Time it as I speak")
     anyons.ann.send(Server.stages.open(anyons.second))
     _ = joined("bo").send(reporting(anyons.second, :outsider, [(5, 8)]))

@@ -5,7 +5,7 @@ import ../share/report { Background }
 import ../share/stretches { Minute, Stretch, spans }
 import ./account { joined }
 import ./main { play }
-import ./stages { Standing, opened_talk }
+import ./stages { deleting, opened_talk }
 import ./talks
 
 with scenarios
@@ -108,12 +108,7 @@ test "deleting a talk deletes its own reports, and no others" {
     (ann, bo) = (joined("ann"), joined("bo"))
     (deleted, kept) = (opened_talk(ann), opened_talk(ann))
     for id in [copy deleted, copy kept] { _ = bo.send(reporting(id, :outsider, [(3, 6)])) }
-    ann.send(Server.stages.delete(Seen.of(Standing {
-      id: deleted,
-      stage: :open,
-      has_enough_reports: false,
-    })))
-
+    ann.send(deleting(deleted, :open))
     expect bo.send(Server.talks.overview()).reported_on.map(talk => talk.id) == [kept]
   })
 }

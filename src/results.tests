@@ -2,33 +2,16 @@ import calls { Seen }
 import server/scenarios { TestClient, anonymous, kill, start }
 import server/two_worlds
 import ../share/findings { sample_reports }
-import ../share/outline { Outline, sample_outline }
 import ../share/report { Report }
 import ../share/stretches { Stretch }
 import ./account { joined, signed_in }
 import ./main { play }
 import ./reports { reporting, saved_report, sending }
-import ./stages { Standing, audience_of, closing, opened_talk }
+import ./stages { audience_of, closing, deleting, finished_talk, opened_talk }
 import ./state { Stage }
 import ./talks
 
 with scenarios
-
-// Has a new listener send each of the reports on a new talk, closes it, and returns its id.
-pub fn finished_talk(
-  speaker: TestClient,
-  reports: [Report],
-  outline: Outline = sample_outline(),
-) -> Text {
-  id = speaker.send(Server.talks.create(outline))
-  speaker.send(Server.stages.open(id))
-  for number, report in reports {
-    _ = joined("listener{number}").send(sending(id, report, outline: outline))
-  }
-
-  speaker.send(closing(id))
-  id
-}
 
 test "the curves take both a close and five reports" {
   play(() => {
@@ -150,9 +133,7 @@ test "deleting a talk doesn't tell its speaker who had reported, or who had with
     )
 
     _ = saved_report(bo, id)
-    standing = Standing { id, stage: :open, has_enough_reports: false }
-    expect ann.send(Server.stages.delete(Seen.of(Standing { ..standing, stage: :closed }))) fails e
-      and e.code == "changed_elsewhere"
-    ann.send(Server.stages.delete(Seen.of(standing)))
+    expect ann.send(deleting(id, :closed)) fails e and e.code == "changed_elsewhere"
+    ann.send(deleting(id, :open))
   })
 }

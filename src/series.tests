@@ -1,4 +1,3 @@
-import calls { Seen }
 import tasks
 import test_tabs { css }
 import time
@@ -9,7 +8,7 @@ import ../share/report { Report }
 import ./account { joined, signed_in }
 import ./main { play }
 import ./reports { reporting, sending }
-import ./stages { Standing, audience_of, opened_talk }
+import ./stages { audience_of, deleting, opened_talk }
 import ./talks
 
 with scenarios
@@ -23,14 +22,6 @@ fn numbers(speaker: TestClient, ids: [Str]) -> List<Text> {
     some(place) => "{place.number} of {place.count}"
     none => "none"
   })
-}
-
-fn delete_draft(speaker: TestClient, id: Str) {
-  speaker.send(Server.stages.delete(Seen.of(Standing {
-    id,
-    stage: :draft,
-    has_enough_reports: false,
-  })))
 }
 
 test "the speaker's screens number rehearsals as they were added, and a listener's don't"
@@ -67,12 +58,12 @@ test "whichever rehearsal is deleted, the rest are renumbered and stay linked" {
     ann = joined("ann")
     var ids: List<Text> = [ann.send(Server.talks.create(sample_outline()))]
     for i in 0..2 { ids.push(again(ann, ids[i])) }
-    delete_draft(ann, ids.remove(deleted))
+    ann.send(deleting(ids.remove(deleted), :draft))
     kill()
     start([])
     expect numbers(ann, [ids[0], ids[1]]) == ["1 of 2", "2 of 2"]
 
-    delete_draft(ann, ids[0])
+    ann.send(deleting(ids[0], :draft))
     expect numbers(ann, [ids[1]]) == ["none"]
     next = again(ann, ids[1])
     expect numbers(ann, [ids[1], next]) == ["1 of 2", "2 of 2"]

@@ -2,10 +2,11 @@ import calls { ExportCall }
 import tasks
 import test_tabs { css }
 import server/scenarios { TestClient, becomes_true, wait }
-import ../share/outline { Title, sample_outline }
+import ../share/outline { Outline, Title, sample_outline }
+import ../share/report { Report }
 import ./account { joined, signed_in }
 import ./main { play }
-import ./reports { reporting, saved_report }
+import ./reports { reporting, saved_report, sending }
 import ./talks
 import ./results
 
@@ -25,8 +26,51 @@ pub fn audience_of(id: Str, size: Size, prefix: Str = "listener") -> List<TestCl
   listeners
 }
 
+// What a speaker's screen showed of a talk.
+fn seen_as(id: Str, stage: Stage, has_enough_reports: Bool = false) -> Seen<Standing> {
+  Seen.of(Standing { id, stage, has_enough_reports })
+}
+
+// The call that closes a talk, from a screen that shows it as open.
 pub fn closing(id: Str, has_enough_reports: Bool = true) -> ExportCall<()> {
-  Server.stages.close(Seen.of(Standing { id, stage: :open, has_enough_reports }))
+  Server.stages.close(seen_as(id, :open, has_enough_reports: has_enough_reports))
+}
+
+// The call that deletes a talk, from a screen that shows it at this stage, with too few reports.
+pub fn deleting(id: Str, stage: Stage) -> ExportCall<()> {
+  Server.stages.delete(seen_as(id, stage))
+}
+
+// Some listeners, and the speaker whose talks they hear.
+pub data Audience { speaker: TestClient, listeners: List<TestClient> }
+
+pub fn new_audience(speaker: TestClient, size: Size) -> Audience {
+  Audience { speaker, listeners: List.filled_by(size, number => joined("listener{number}")) }
+}
+
+// Opens a talk, and has a different listener send each of the reports.
+pub fn Audience.hear(self, id: Str, reports: [Report]) {
+  @speaker.send(Server.stages.open(id))
+  outline = @speaker.send(Server.talks.get(id)).outline
+  for number, report in reports {
+    _ = @listeners[number].send(sending(id, report, outline: outline))
+  }
+}
+
+pub fn Audience.hear_and_close(self, id: Str, reports: [Report]) {
+  @hear(id, reports)
+  @speaker.send(closing(id, has_enough_reports: reports.size >= 5))
+}
+
+// Adds a talk, closes it with these reports from new listeners, and returns its id.
+pub fn finished_talk(
+  speaker: TestClient,
+  reports: [Report],
+  outline: Outline = sample_outline(),
+) -> Text {
+  id = speaker.send(Server.talks.create(outline))
+  new_audience(speaker, reports.size).hear_and_close(id, reports)
+  id
 }
 
 test "listeners find a talk once it's opened, and its speaker can copy the link" with test_tabs {
@@ -67,16 +111,14 @@ test "a speaker is asked before their talk is deleted" with test_tabs {
 test "a draft isn't deleted from an old screen if it has been opened since" {
   play(() => {
     ann = joined("ann")
-    as_it_was = Standing { id: opened_talk(ann), stage: :draft, has_enough_reports: false }
-    expect ann.send(Server.stages.delete(Seen.of(as_it_was))) fails e
-      and e.code == "changed_elsewhere"
+    expect ann.send(deleting(opened_talk(ann), :draft)) fails e and e.code == "changed_elsewhere"
   })
 }
 
 test "neither a listener nor an admin can do what's for the speaker" {
   play(() => {
     id = opened_talk(joined("ann"))
-    seen = Seen.of(Standing { id, stage: :open, has_enough_reports: false })
+    seen = seen_as(id, :open)
     renaming = calls.Edit.of(sample_outline(), sample_outline("Nonsense"))
     for other in [joined("bo"), signed_in("admin")] {
       expect other.send(Server.talks.outline_to_edit(id)) fails e and e.kind is :forbidden
@@ -131,7 +173,7 @@ test "a draft can't be closed, which would show it to others" {
   play(() => {
     ann = joined("ann")
     id = ann.send(Server.talks.create(sample_outline()))
-    seen = Seen.of(Standing { id, stage: :draft, has_enough_reports: false })
+    seen = seen_as(id, :draft)
     expect ann.send(Server.stages.close(seen)) fails e
       and e.message == "This talk hasn't been opened yet."
   })

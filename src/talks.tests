@@ -7,7 +7,7 @@ import ./account { joined, signed_in }
 import ./main { play }
 import ./people { id_of }
 import ./reports { reporting }
-import ./stages { Standing, closing, opened_talk }
+import ./stages { closing, deleting, opened_talk }
 
 with scenarios
 
@@ -129,9 +129,8 @@ test "while a speaker is disabled, their talk waits for nobody, and otherwise wo
     expect cy.open_tab("/talks/{id}").is_visible("Where did you lose the thread?")
     cy.send(Server.reports.withdraw(id, Seen.of(cy.send(reporting(id, :outsider, [])))))
 
-    seen = Seen.of(Standing { id, stage: :open, has_enough_reports: false })
-    expect admin.send(Server.stages.close(seen)) fails e and e.kind is :forbidden
-    expect admin.send(Server.stages.delete(seen)) fails e and e.kind is :forbidden
+    expect admin.send(closing(id, has_enough_reports: false)) fails e and e.kind is :forbidden
+    expect admin.send(deleting(id, :open)) fails e and e.kind is :forbidden
 
     admin.send(Server.people.set_disabled(id_of(admin, "ann"), false))
     expect listed_for(cy) == ("", "Anyons", "") and listed_for(bo) == ("", "", "Anyons")
