@@ -1,15 +1,15 @@
 // Scenes in which a timed run meets reloads, other tabs and edits on other devices.
-import calls { Edit }
 import random
 import test_tabs { BrowserTab, css }
 import server/scenarios { TestClient, wait }
-import ../share/outline { Outline, Section, Sections, sample_outline }
+import ../share/outline { Section, sample_outline }
 import ../share/report { Report }
 import ./account { joined, sign_in_by_form }
+import ./helpers/detours { Detour, lose }
+import ./helpers/revisions { Revision, revise_elsewhere, saved_outline }
 import ./main { play }
 import ./reports { sending }
 import ./talks
-import ./unsent_marks { lose }
 import ./stages
 
 with scenarios, test_tabs
@@ -52,22 +52,16 @@ type Start = next_day | ten_to_midnight
 
 test "a run on a new talk goes on with its whole outline, though the date has changed" {
   set_time_limit(2m)
-  (start, is_reloaded) = (each(Start.all), each(true, false))
+  (start, detour) = (each(Start.all), each(Detour.reloads, :goes_back))
   play(() => {
     ann = joined("ann")
     if start is :ten_to_midnight { wait(14h + 50m) }
-    tab = type_new_talk(ann)
+    var tab = type_new_talk(ann)
     if start is :next_day { wait(24h) }
     tab.click("Time it as I speak")
     speak_for(tab, [10, 10])
     wait(4m)
-    if is_reloaded {
-      tab.reload()
-    } else {
-      tab.back()
-      tab.click("New talk")
-    }
-
+    tab = detour.take_in(ann, tab, link: "New talk")
     expect stopwatch_of(tab) == ["Section 3 of 3", "Results", "4:00"]
     tab.click("Finish")
     tab.click("Save draft")
@@ -188,15 +182,6 @@ pub fn rehearsing(minutes_so_far: [Int]) -> Rehearsing {
   Rehearsing { ann, id, tab }
 }
 
-pub fn Rehearsing.edit_elsewhere(self, change: fn(edit List<Section>)) {
-  saved = @ann.send(Server.talks.get(@id)).outline
-  var sections: List<Section> = copy saved.sections
-  change(edit sections)
-  edited = Outline { ..saved, sections: Sections(sections) }
-  _ = @ann.send(Server.talks.update(@id, Edit.of(saved, edited)))
-  wait(2s)
-}
-
 fn says_sections_changed(tab: BrowserTab) -> Bool {
   tab.has_text(css("form"), "The sections have changed")
 }
@@ -205,7 +190,7 @@ test "a run goes through the sections that it began with, and a removed one's ti
   is_reloaded = each(false, true)
   play(() => {
     run = rehearsing([2, 9])
-    run.edit_elsewhere((edit sections) => _ = sections.remove(0))
+    revise_elsewhere(run.ann, run.id, [:removes(0)])
     if is_reloaded { run.tab.reload() }
     expect stopwatch_of(run.tab)[..2] == ["Section 3 of 4", "Results"]
     speak_for(run.tab, [7, 3])
@@ -218,11 +203,11 @@ test "a run goes through the sections that it began with, and a removed one's ti
 test "a time follows its section through a move or a new name, and an added one keeps its minutes" {
   play(() => {
     run = rehearsing([2, 9])
-    run.edit_elsewhere((edit sections) => {
-      sections[1].title = "Fusion"
-      sections.insert(0, sections.remove(3))
-      sections.push(Section { id: 5, title: "Questions", minutes: 5 })
-    })
+    revise_elsewhere(run.ann, run.id, [
+      :renames(1, "Fusion"),
+      :moves_to_front(3),
+      :adds(4, Section { id: 5, title: "Questions", minutes: 5 }),
+    ])
 
     speak_for(run.tab, [7, 3])
     expect says_sections_changed(run.tab)
@@ -237,7 +222,7 @@ test "a time stands against minutes from elsewhere, and the speaker is told what
   play(() => {
     run = rehearsing([2, 9, 7, 2])
     if has_typed { run.tab.type("Title", "Bosons") }
-    run.edit_elsewhere((edit sections) => sections[3].minutes = 11)
+    revise_elsewhere(run.ann, run.id, [:retimes(3, 11)])
     expect run.tab.texts(css("form .alert", showing: "will replace")) == [
       "Saving will replace what was saved elsewhere since this run began: the minutes of “Outlook”.",
     ]
@@ -332,7 +317,7 @@ test "the times are kept though a section was renamed while the editor was close
   play(() => {
     run = rehearsing([2, 9, 7, 3])
     run.tab.back()
-    run.edit_elsewhere((edit sections) => sections[1].title = "Fusion")
+    revise_elsewhere(run.ann, run.id, [:renames(1, "Fusion")])
     run.tab.click("Edit")
     expect not says_sections_changed(run.tab)
     run.open_and_report()
@@ -362,37 +347,25 @@ test "so are those that an earlier release left in the form" {
 
 // ## Any mix of those
 
-type Detour = reloads | goes_back | opens_a_tab | changes_tabs | closes_the_tab
-type Revision = removes | moves | renames | retimes | adds
-
-fn revise(edit sections: List<Section>, revision: Revision, edit dice: random.Rng) {
-  position = dice.below(sections.size)
-  match revision {
-    :removes => if sections.size > 1 { _ = sections.remove(position) }
-    :moves => sections.insert(0, sections.remove(position))
-    :renames => sections[position].title = "Fusion"
-    :retimes => sections[position].minutes = 11
-    :adds => {
-      sections.insert(position, Section { id: 5 + dice.below(1 << 40), title: "More", minutes: 5 })
-    }
+fn drawn_revision(section_count: Size, edit dice: random.Rng) -> Revision {
+  (kind, position) = (dice.below(5), dice.below(section_count))
+  match kind {
+    0 => :removes(position)
+    1 => :moves_to_front(position)
+    2 => :renames(position, "Fusion")
+    3 => :retimes(position, 11)
+    else => :adds(position, Section { id: 5 + dice.below(1 << 40), title: "More", minutes: 5 })
   }
 }
 
 // The first of the tabs is the one in use.
-fn take_detour(edit tabs: List<BrowserTab>, detour: Detour, run: Rehearsing) {
-  editor: Text = "/talks/{run.id}/edit"
-  match detour {
-    :reloads => tabs[0].reload()
-    :goes_back => {
-      tabs[0].visit("/")
-      tabs[0].back()
-    }
-    :opens_a_tab => tabs.insert(0, run.ann.open_tab(editor))
-    :changes_tabs => tabs.reverse()
-    :closes_the_tab => {
-      tabs[0].close()
-      tabs[0] = run.ann.open_tab(editor)
-    }
+fn wander(edit tabs: List<BrowserTab>, ann: TestClient, edit dice: random.Rng) {
+  match dice.below(5) {
+    0 => tabs[0] = Detour.reloads.take_in(ann, tabs[0])
+    1 => tabs[0] = Detour.visits_another.take_in(ann, tabs[0])
+    2 => tabs.insert(0, ann.open_tab(tabs[0].address()))
+    3 => tabs.reverse()
+    else => tabs[0] = Detour.closes_the_tab.take_in(ann, tabs[0])
   }
 }
 
@@ -407,10 +380,10 @@ test "whatever happens in other tabs or on other devices, each section is saved 
     for position in 0..=planned.size {
       for _ in 0..dice.below(3) {
         if dice.below(2) == 0 {
-          take_detour(edit tabs, Detour.all[dice.below(Detour.all.size)], run)
+          wander(edit tabs, run.ann, edit dice)
         } else {
-          revision = Revision.all[dice.below(Revision.all.size)]
-          run.edit_elsewhere((edit sections) => revise(edit sections, revision, edit dice))
+          revision = drawn_revision(saved_outline(run.ann, run.id).sections.size, edit dice)
+          revise_elsewhere(run.ann, run.id, [revision])
         }
       }
 
@@ -419,7 +392,7 @@ test "whatever happens in other tabs or on other devices, each section is saved 
       speak_for(tabs[0], [times[position]])
     }
 
-    saved = run.ann.send(Server.talks.get(run.id)).outline.sections
+    saved = saved_outline(run.ann, run.id).sections
     is_fixed = dice.below(2) == 0
     if is_fixed { run.open_and_report() }
     expect says_sections_changed(tabs[0]) == (saved.map(it => it.id) != [1, 2, 3, 4])

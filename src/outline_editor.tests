@@ -3,6 +3,7 @@ import test_tabs { css }
 import server/scenarios { wait }
 import ../share/outline { sample_outline }
 import ./account { joined }
+import ./helpers/detours { Detour }
 import ./main { play }
 import ./talks
 
@@ -113,11 +114,10 @@ test "the stopwatch is still running after a reload" {
   })
 }
 
-type Interruption = reload | back | closed_tab
-
 test "whatever interrupts the stopwatch, and in whichever section, it gives the same times" {
   set_time_limit(2m)
-  (interruption, interrupted, is_new) = (each(Interruption.all), each(0..2), each(false, true))
+  detour = each(Detour.reloads, :goes_back, :closes_the_tab)
+  (interrupted, is_new) = (each(0..2), each(false, true))
   play(() => {
     ann = joined("ann")
     var tab = ann.open_tab("/")
@@ -136,17 +136,7 @@ test "whatever interrupts the stopwatch, and in whichever section, it gives the 
     for position, button in ["Next: Braiding", "Finish"] {
       wait(3m + 4m * position)
       if position == interrupted {
-        match interruption {
-          :reload => tab.reload()
-          :back => {
-            tab.back()
-            tab.click(if is_new { "New talk" } else { "Edit" })
-          }
-          :closed_tab => {
-            tab.close()
-            tab = ann.open_tab(address)
-          }
-        }
+        tab = detour.take_in(ann, tab, link: if is_new { "New talk" } else { "Edit" })
       }
 
       tab.click(button)

@@ -1,15 +1,14 @@
 // Scenes in which a listener marks a talk. Its sections begin at minutes 0, 4, 10 and 18.
-import calls { Edit }
 import test_tabs { BrowserTab, css }
 import server/scenarios { TestClient, wait }
-import ../share/outline { Outline, Section, Sections, sample_outline }
 import ../share/report { Report }
 import ../share/stretches { Stretch, spans }
 import ./account { joined, signed_in }
+import ./helpers/detours { Detour }
+import ./helpers/revisions { Revision, revise_elsewhere }
 import ./main { play }
 import ./reports { saved_report }
 import ./stages { opened_talk }
-import ./talks
 
 with scenarios, test_tabs
 
@@ -169,10 +168,7 @@ test "if the speaker shortens the talk meanwhile, the listener is told and can m
     (bo, id, tab) = listening()
     tab.click("No, I'm an outsider")
     for minute in [5, 19] { tab.click(cell(minute)) }
-    var shorter = sample_outline()
-    _ = shorter.sections.pop()
-    _ = signed_in("ann").send(Server.talks.update(id, Edit.of(sample_outline(), shorter)))
-    wait(15s)
+    revise_elsewhere(signed_in("ann"), id, [:removes(3)])
 
     tab.click("Send report")
     expect tab.has_text(css("aside"), "The speaker has changed the sections.")
@@ -192,10 +188,7 @@ test "marks that were left unsent aren't quietly moved to other sections" {
     tab.click("Lost for all of 2, Braiding")
     wait(2s)
     tab.click("Talks")
-    var shorter = sample_outline()
-    _ = shorter.sections.remove(0)
-    _ = signed_in("ann").send(Server.talks.update(id, Edit.of(sample_outline(), shorter)))
-    wait(15s)
+    revise_elsewhere(signed_in("ann"), id, [:removes(0)])
 
     tab.click("Anyons")
     tab.click("Send report")
@@ -204,40 +197,22 @@ test "marks that were left unsent aren't quietly moved to other sections" {
   })
 }
 
-type Absence = stays | follows_a_link | reloads | closes_the_tab
-pub type Revision = nothing | new_date | retimed | reordered | removed
-
-pub fn revised(revision: Revision) -> Outline {
-  var outline = sample_outline()
-  var sections: List<Section> = copy outline.sections
-  match revision {
-    :nothing => {}
-    :new_date => outline.date = outline.date.plus_days(1) else never
-    :retimed => sections[0].minutes = 6
-    :reordered => sections.swap(0, 1)
-    :removed => _ = sections.remove(0)
-  }
-
-  Outline { ..outline, sections: Sections(sections) }
-}
+// All but the first two move Braiding's minutes.
+pub const tried_revisions: List<Revision> = [
+  :nothing, :new_date, :retimes(0, 6), :moves_to_front(1), :removes(0),
+]
 
 test "however a listener comes back, they're stopped once if the sections changed under their marks" {
-  (absence, revision) = (each(Absence.all), each(Revision.all))
+  detour = each(Detour.stays, :follows_a_link, :reloads, :closes_the_tab)
+  revision = each(tried_revisions)
   play(() => {
     var (bo, id, tab) = listening()
     tab.click("No, I'm an outsider")
     tab.click("Lost for all of 2, Braiding")
     wait(2s)
-    if absence is :follows_a_link { tab.click("Talks") }
-    if absence is :closes_the_tab { tab.close() }
-    _ = signed_in("ann").send(Server.talks.update(id, Edit.of(sample_outline(), revised(revision))))
-    wait(15s)
-    match absence {
-      :stays => {}
-      :follows_a_link => tab.click("Anyons")
-      :reloads => tab.reload()
-      :closes_the_tab => tab = bo.open_tab("/talks/{id}")
-    }
+    tab = detour.take_while(bo, tab, link: "Anyons", () => {
+      revise_elsewhere(signed_in("ann"), id, [revision])
+    })
 
     tab.click("Send report")
     if revision is not :nothing | :new_date {

@@ -6,6 +6,7 @@ import ../share/outline { sample_outline }
 import ../share/report { Report }
 import ../share/stretches { spans }
 import ./account { joined }
+import ./helpers/detours { Detour }
 import ./main { play }
 import ./reports { reporting, saved_report, sending }
 import ./stages { opened_talk }
@@ -85,12 +86,12 @@ test "a run outlasts a report and a reload, and its times are kept in a new draf
 }
 
 type ListenerAct = reports | reports_and_withdraws
-type Detour = stays | reloads | goes_back | closes_the_tab
 
 // The last moment is after Finish, when the times are in the form and haven't been saved.
 test "whatever a listener does, and whenever, the speaker can save the talk as it was timed" {
   set_time_limit(5m)
-  (act, moment, detour) = (each(ListenerAct.all), each(0..3), each(Detour.all))
+  (act, moment) = (each(ListenerAct.all), each(0..3))
+  detour = each(Detour.stays, :reloads, :goes_back, :starts_in_a_new_tab)
   play(() => {
     (ann, bo) = (joined("ann"), joined("bo"))
     id = ann.send(Server.talks.create(sample_outline()))
@@ -112,19 +113,8 @@ test "whatever a listener does, and whenever, the speaker can save the talk as i
         wait(2s)
         if not is_fixed { bo.send(Server.reports.withdraw(id, Seen.of(report))) }
         wait(2s)
-        match detour {
-          :stays => {}
-          :reloads => tab.reload()
-          :goes_back => tab.back()
-          :closes_the_tab => {
-            tab.close()
-            tab = ann.open_tab("/talks/{id}")
-          }
-        }
-
-        if detour is :goes_back | :closes_the_tab {
-          tab.click(if is_fixed { "Back to your timed run" } else { "Edit" })
-        }
+        link = if is_fixed { "Back to your timed run" } else { "Edit" }
+        tab = detour.take_in(ann, tab, link: link, new_tab_at: "/talks/{id}")
       }
 
       wait(1m + 2m * position)

@@ -1,13 +1,14 @@
 // Scenes in which the speaker changes the sections under marks that haven't been sent.
-import calls { Edit }
 import random
 import test_tabs { BrowserTab, TabStorageArea, css }
 import server/scenarios { TestClient, wait }
-import ../share/outline { Outline, Sections, sample_outline }
+import ../share/outline { Sections, sample_outline }
 import ../share/stretches { spans }
 import ./account { joined }
+import ./helpers/detours { Detour, lose }
+import ./helpers/revisions { Revision, revise_elsewhere, revised, save_elsewhere }
 import ./main { play }
-import ./report_form { Revision, cell, marked_minutes, revised }
+import ./report_form { cell, marked_minutes, tried_revisions }
 import ./reports { saved_report }
 import ./stages { opened_talk }
 import ./talks
@@ -32,12 +33,6 @@ fn Seminar.mark_braiding(self) -> BrowserTab {
   tab
 }
 
-fn Seminar.change_to(self, outline: Outline) {
-  saved = @ann.send(Server.talks.get(@id)).outline
-  _ = @ann.send(Server.talks.update(@id, Edit.of(saved, outline)))
-  wait(3s)
-}
-
 fn Seminar.expect_one_refusal(self, tab: BrowserTab) {
   tab.click("Send report")
   expect @ann.send(Server.talks.get(@id)).my_part == :speaker(0)
@@ -47,18 +42,11 @@ fn Seminar.expect_one_refusal(self, tab: BrowserTab) {
   expect saved_report(@bo, @id)?.stretches == spans([(4, 10)])
 }
 
-// Erases what the page has stored, as a killed browser may, but leaves the form's own draft.
-pub fn lose(tab: BrowserTab, area: TabStorageArea) {
-  for key in tab.stored_keys(area) {
-    if not key.starts_with("stet-") { tab.store(area, key, none) }
-  }
-}
-
 test "a mark in a second tab doesn't vouch for the first tab's" {
   play(() => {
     anyons = seminar()
     first = anyons.mark_braiding()
-    anyons.change_to(revised(:removed))
+    revise_elsewhere(anyons.ann, anyons.id, [:removes(0)])
     anyons.open_form().press_in(cell(12), "space")
     anyons.expect_one_refusal(first)
   })
@@ -70,7 +58,7 @@ test "marks that are put back after the browser was killed are checked against t
     killed = anyons.mark_braiding()
     lose(killed, :local)
     killed.close()
-    anyons.change_to(revised(:removed))
+    revise_elsewhere(anyons.ann, anyons.id, [:removes(0)])
     tab = anyons.open_form()
     expect marked_minutes(tab, talk_minutes: 16) == [4, 5, 6, 7, 8, 9]
     anyons.expect_one_refusal(tab)
@@ -91,7 +79,7 @@ test "a double click doesn't get past the question" {
   play(() => {
     anyons = seminar()
     tab = anyons.mark_braiding()
-    anyons.change_to(revised(:removed))
+    revise_elsewhere(anyons.ann, anyons.id, [:removes(0)])
     tab.double_click("Send report")
     expect saved_report(anyons.bo, anyons.id) is none
   })
@@ -124,8 +112,7 @@ test "nor those that they added while their report was on its way" {
 type Step =
   | mark(tab: Int)
   | revise(Revision)
-  | reload(tab: Int)
-  | reopen(tab: Int)
+  | leave(tab: Int, detour: Detour)
   | take_other_tabs_marks(tab: Int)
   | lose_storage(is_all: Bool)
   | send(tab: Int)
@@ -137,9 +124,9 @@ fn steps_from(seed: Int) -> List<Step> {
     tab = dice.below(2)
     match dice.below(12) {
       0..=3 => Step.mark(tab)
-      4..=6 => :revise(Revision.all[dice.below(Revision.all.size)])
-      7 => :reload(tab)
-      8 => :reopen(tab)
+      4..=6 => :revise(tried_revisions[dice.below(tried_revisions.size)])
+      7 => :leave(tab, :reloads)
+      8 => :leave(tab, :closes_the_tab)
       9 | 10 => :take_other_tabs_marks(tab)
       else => :lose_storage(is_all: dice.below(2) == 0)
     }
@@ -180,15 +167,11 @@ test "no mark is saved against other sections unless its listener is asked, and 
           marked_on[minute] = outline.sections
         }
         :revise(revision) => if saved_report(anyons.bo, anyons.id) is none {
-          outline = revised(revision)
-          anyons.change_to(outline)
+          outline = revised(sample_outline(), [revision])
+          save_elsewhere(anyons.ann, anyons.id, outline)
           if outline.sections != sample_outline().sections { is_undisturbed = false }
         }
-        :reload(tab) => tabs[tab].reload()
-        :reopen(tab) => {
-          tabs[tab].close()
-          tabs[tab] = anyons.open_form()
-        }
+        :leave(tab, detour) => tabs[tab] = detour.take_in(anyons.bo, tabs[tab])
         :take_other_tabs_marks(tab) => {
           if tabs[tab].count("Continue here") == 1 { tabs[tab].click("Continue here") }
         }
