@@ -3,7 +3,6 @@ import test_tabs { css }
 import server/scenarios { wait }
 import ../share/outline { sample_outline }
 import ./account { joined }
-import ./helpers/detours { Detour }
 import ./main { play }
 import ./talks
 
@@ -76,79 +75,6 @@ test "an edit doesn't silently overwrite one from another device" {
   })
 }
 
-test "the stopwatch fills in how long each section took" {
-  play(() => {
-    ann = joined("ann")
-    tab = ann.open_tab("/talks/{ann.send(Server.talks.create(sample_outline()))}/edit")
-    tab.click("Time it as I speak")
-    wait(65s)
-    tab.click("Next: Braiding")
-    tab.click("Back a section")
-    wait(65s)
-    tab.click("Next: Braiding")
-    wait(185500ms)
-    tab.press("escape")
-    expect tab.texts(css("[role=timer]")) == ["3:05"] and tab.is_visible("5:15 since you began")
-
-    tab.click("Next: Results")
-    wait(20s)
-    tab.click("Next: Outlook")
-    wait(4m)
-    tab.click("Finish")
-    tab.click("Save")
-    expect tab.texts(css(".sections li"))
-      == ["1 Motivation 0–2 min", "2 Braiding 2–5 min", "3 Results 5–6 min", "4 Outlook 6–10 min"]
-  })
-}
-
-test "the stopwatch is still running after a reload" {
-  play(() => {
-    ann = joined("ann")
-    tab = ann.open_tab("/talks/{ann.send(Server.talks.create(sample_outline()))}/edit")
-    tab.click("Time it as I speak")
-    wait(10m)
-    tab.click("Next: Braiding")
-    wait(5m)
-    tab.reload()
-    expect tab.is_visible("Section 2 of 4") and tab.texts(css("[role=timer]")) == ["5:00"]
-  })
-}
-
-test "whatever interrupts the stopwatch, and in whichever section, it gives the same times" {
-  set_time_limit(2m)
-  detour = each(Detour.reloads, :goes_back, :closes_the_tab)
-  (interrupted, is_new) = (each(0..2), each(false, true))
-  play(() => {
-    ann = joined("ann")
-    var tab = ann.open_tab("/")
-    tab.click("New talk")
-    tab.type("Title", "Anyons")
-    tab.type("Title of section 1", "Motivation")
-    tab.click("Add a section")
-    tab.type("Title of section 2", "Braiding")
-    if not is_new {
-      tab.click("Save draft")
-      tab.click("Edit")
-    }
-
-    address = tab.address()
-    tab.click("Time it as I speak")
-    for position, button in ["Next: Braiding", "Finish"] {
-      wait(3m + 4m * position)
-      if position == interrupted {
-        tab = detour.take_in(ann, tab, link: if is_new { "New talk" } else { "Edit" })
-      }
-
-      tab.click(button)
-    }
-
-    tab.click(if is_new { "Save draft" } else { "Save" })
-    expect tab.texts(css(".sections li")) == ["1 Motivation 0–3 min", "2 Braiding 3–10 min"]
-    tab.visit(address)
-    expect tab.count(css("[role=timer]")) == 0
-  })
-}
-
 test "an unsaved outline outlasts a reload, but not Cancel" {
   play(() => {
     tab = joined("ann").open_tab("/new")
@@ -162,31 +88,5 @@ test "an unsaved outline outlasts a reload, but not Cancel" {
     tab.click("Cancel")
     tab.click("New talk")
     expect tab.value("Title of section 1") == "" and tab.is_visible("5 min in all")
-  })
-}
-
-test "a run that's discarded doesn't come back, and another talk's editor doesn't show one" {
-  play(() => {
-    ann = joined("ann")
-    address: Text = "/talks/{ann.send(Server.talks.create(sample_outline()))}/edit"
-    tab = ann.open_tab(address)
-    tab.click("Time it as I speak")
-    tab.visit("/new")
-    expect tab.count(css("[role=timer]")) == 0
-
-    tab.visit(address)
-    tab.click("Discard this run")
-    tab.reload()
-    expect tab.count(css("[role=timer]")) == 0 and tab.is_visible("20 min in all")
-  })
-}
-
-test "the keyboard is at the sections when the stopwatch closes" {
-  button = each("Finish", "Discard this run")
-  play(() => {
-    tab = joined("ann").open_tab("/new")
-    tab.click("Time it as I speak")
-    tab.press_in(button, "enter")
-    expect tab.is_focused(css("fieldset"))
   })
 }

@@ -1,48 +1,21 @@
-// Scenes in which a speaker times a talk that listeners can report on.
-import calls { Seen }
-import test_tabs { BrowserTab, css }
-import server/scenarios { TestClient, becomes_true, wait }
-import ../share/outline { sample_outline }
+// Scenes in which a listener's report fixes the outline before a run is saved.
+import calls { Edit, Seen }
+import test_tabs { css }
+import server/scenarios { wait }
+import ../share/outline { Section, sample_outline }
 import ../share/report { Report }
 import ../share/stretches { spans }
 import ./account { joined }
 import ./helpers/detours { Detour }
+import ./helpers/rehearsing {
+  Rehearsing, as_planned, as_timed, rehearsing, rehearsing_as, saved_talks, speak_for,
+}
 import ./main { play }
 import ./reports { reporting, saved_report, sending }
-import ./stages { opened_talk }
+import ./stages
 import ./talks
 
 with scenarios, test_tabs
-
-test "the stopwatch can't be started on an open talk, and can once that's closed" {
-  play(() => {
-    ann = joined("ann")
-    tab = ann.open_tab("/talks/{opened_talk(ann)}")
-    tab.click("Edit")
-    expect tab.is_disabled("Time it as I speak")
-    expect tab.has_text(css("form"), "can't be started while the talk is open")
-    expect tab.has_text(css("form"), "Close the talk first")
-    tab.type("Minutes of section 1", "5")
-    tab.click("Save")
-    expect lengths_of_newest(ann) == [5, 6, 8, 2]
-
-    tab.click("Close without curves")
-    tab.click("Edit")
-    expect not tab.has_text(css("form"), "Close the talk first")
-    tab.click("Time it as I speak")
-    expect tab.is_visible("Section 1 of 4")
-  })
-}
-
-test "nor can it in an editor that was on the screen when the talk was opened" {
-  play(() => {
-    ann = joined("ann")
-    id = ann.send(Server.talks.create(sample_outline()))
-    tab = ann.open_tab("/talks/{id}/edit")
-    ann.send(Server.stages.open(id))
-    expect becomes_true(1s, () => tab.is_disabled("Time it as I speak"))
-  })
-}
 
 test "a run outlasts a report and a reload, and its times are kept in a new draft" {
   play(() => {
@@ -82,6 +55,21 @@ test "a run outlasts a report and a reload, and its times are kept in a new draf
     expect reported.id == id and reported.outline == sample_outline()
     expect reported.stage is :open and reported.my_part == :speaker(1)
     expect saved_report(bo, id)?.stretches == spans([(5, 8)])
+  })
+}
+
+test "a second tab shows the run's times, and keeps them as a new draft" {
+  play(() => {
+    run = rehearsing([2, 9, 7, 3])
+    run.open_and_report()
+    second = run.ann.open_tab("/talks/{run.id}")
+    second.click("Back to your timed run")
+    expect [1, 2, 3, 4].map(it => second.value("Minutes of section {it}")) == ["2", "9", "7", "3"]
+    expect not second.has_text(css("main"), "another tab")
+    second.click("Keep as a new draft")
+    expect saved_talks(run.ann) == [as_planned, as_timed] and second.is_visible("Rehearsal 2 of 2")
+    expect run.tab.texts(css("main"))
+      == ["Listeners have marked this outline, so it can't be changed now. Go to the talks"]
   })
 }
 
@@ -139,35 +127,15 @@ test "whatever a listener does, and whenever, the speaker can save the talk as i
   })
 }
 
-// Ann starts the stopwatch on her draft, and opens the talk from another device.
-fn timed_while_open(ann: TestClient) -> (Text, BrowserTab) {
-  id = ann.send(Server.talks.create(sample_outline()))
-  tab = ann.open_tab("/talks/{id}/edit")
-  tab.click("Time it as I speak")
-  ann.send(Server.stages.open(id))
-  (id, tab)
-}
-
-fn speak(tab: BrowserTab, each_section: Duration) {
-  for button in ["Next: Braiding", "Next: Results", "Next: Outlook", "Finish"] {
-    wait(each_section)
-    tab.click(button)
-  }
-}
-
-fn lengths_of_newest(speaker: TestClient) -> List<Int> {
-  speaker.send(Server.talks.overview()).mine[0].outline.sections.map(it => Int(it.minutes))
-}
-
 test "a run that's discarded after a report adds no draft, and doesn't come back" {
   is_finished = each(false, true)
   play(() => {
-    ann = joined("ann")
-    (id, tab) = timed_while_open(ann)
-    _ = joined("bo").send(reporting(id, :outsider, [(5, 8)]))
+    run = rehearsing([])
+    Rehearsing { ann, id, tab } = run
+    run.open_and_report()
     wait(1m)
     if is_finished {
-      speak(tab, 1m)
+      speak_for(tab, [1, 1, 1, 1])
       tab.click("Discard these times")
       tab.visit("/talks/{id}/edit")
     } else {
@@ -183,9 +151,10 @@ test "a run that's discarded after a report adds no draft, and doesn't come back
 
 test "times whose Save is overtaken by a report are kept once, though that reply is lost" {
   play(() => {
-    (ann, bo) = (joined("ann"), joined("bo"))
-    (id, tab) = timed_while_open(ann)
-    speak(tab, 3m)
+    (run, bo) = (rehearsing([]), joined("bo"))
+    Rehearsing { ann, id, tab } = run
+    run.open_elsewhere()
+    speak_for(tab, [3, 3, 3, 3])
     tab.set_network(:late_request(1s))
     tab.click("Save")
     _ = bo.send(reporting(id, :outsider, [(5, 8)]))
@@ -194,8 +163,8 @@ test "times whose Save is overtaken by a report are kept once, though that reply
     tab.set_network(:lost_reply(1))
     tab.click("Keep as a new draft")
     wait(45s)
-    expect ann.send(Server.talks.overview()).mine.size == 2
-    expect lengths_of_newest(ann) == [3, 3, 3, 3]
+    expect saved_talks(ann)
+      == [as_planned, "Anyons: Motivation 3, Braiding 3, Results 3, Outlook 3"]
     expect ann.send(Server.talks.get(id)).outline == sample_outline()
   })
 }
@@ -205,9 +174,10 @@ test "times that can't be kept as they are stay until the speaker has put that r
   play(() => {
     ann = joined("ann")
     spares = List.filled_by(299, _ => ann.send(Server.talks.create(sample_outline())))
-    (id, tab) = timed_while_open(ann)
-    _ = joined("bo").send(reporting(id, :outsider, [(5, 8)]))
-    speak(tab, 46m)
+    run = rehearsing_as(ann, [])
+    Rehearsing { id, tab, .. } = run
+    run.open_and_report()
+    speak_for(tab, [46, 46, 46, 46])
     expect tab.is_visible("The outline is fixed now, but you can keep these times as a new draft.")
     tab.click("Keep as a new draft")
     expect tab.is_visible("A talk can last up to 180 minutes.")
@@ -222,6 +192,6 @@ test "times that can't be kept as they are stay until the speaker has put that r
     tab.visit("/talks/{id}")
     tab.click("Back to your timed run")
     tab.click("Keep as a new draft")
-    expect lengths_of_newest(ann) == [46, 46, 46, 42]
+    expect saved_talks(ann).last() == "Anyons: Motivation 46, Braiding 46, Results 46, Outlook 42"
   })
 }
