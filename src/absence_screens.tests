@@ -4,8 +4,8 @@ import server/scenarios { becomes_true, kill, start, wait }
 import ../share/report { Report }
 import ./absences { TwoTalks, two_talks }
 import ./account { joined, signed_in }
+import ./helpers/listening { cell, marked_minutes }
 import ./main { play }
-import ./report_form { cell, marked_minutes }
 import ./reports { reporting, saved_report }
 import ./stages { audience_of, closing }
 import ./talks { listed_for }

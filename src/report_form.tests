@@ -1,35 +1,18 @@
 // Scenes in which a listener marks a talk. Its sections begin at minutes 0, 4, 10 and 18.
+// Those in which the sections change under the marks are in unsent_marks.tests.
 import test_tabs { BrowserTab, css }
-import server/scenarios { TestClient, wait }
+import server/scenarios { wait }
 import ../share/report { Report }
 import ../share/stretches { Stretch, spans }
-import ./account { joined, signed_in }
-import ./helpers/detours { Detour }
-import ./helpers/revisions { Revision, revise_elsewhere }
+import ./helpers/listening { Seminar, cell, listening, marked_minutes }
 import ./main { play }
 import ./reports { saved_report }
-import ./stages { opened_talk }
 
 with scenarios, test_tabs
 
-pub fn cell(minute: Int) -> Text { "Lost from minute {minute} to {minute + 1}" }
-
-pub fn marked_minutes(tab: BrowserTab, talk_minutes: Size = 20) -> List<Int> {
-  List
-    .filled_by(talk_minutes, minute => minute)
-    .filter(minute => tab.attribute(cell(minute), "aria-pressed") == "true")
-}
-
-// Returns Bo, the id of Ann's talk, and the tab in which Bo has it open.
-fn listening() -> (TestClient, Text, BrowserTab) {
-  (id, bo) = (opened_talk(joined("ann")), joined("bo"))
-  tab = bo.open_tab("/talks/{id}")
-  (bo, id, tab)
-}
-
 test "a listener ticks a section, presses some minutes, and sends that as joined stretches" {
   play(() => {
-    (bo, id, tab) = listening()
+    (Seminar { bo, id, .. }, tab) = listening()
     tab.click("Lost for all of 2, Braiding")
     for minute in [10, 3, 19, 6] { tab.click(cell(minute)) }
     expect marked_minutes(tab) == [3, 4, 5, 7, 8, 9, 10, 19]
@@ -57,7 +40,7 @@ fn drag(tab: BrowserTab, from: Int, to: Int) {
 
 test "a drag marks across sections, and one that begins on a mark rubs out" {
   play(() => {
-    (_, _, tab) = listening()
+    (_, tab) = listening()
     drag(tab, 11, 2)
     expect marked_minutes(tab) == [2, 3, 4, 5, 6, 7, 8, 9, 10, 11]
     expect tab.is_checked("Lost for all of 2, Braiding")
@@ -69,7 +52,7 @@ test "a drag marks across sections, and one that begins on a mark rubs out" {
 
 test "a finger marks by sliding along a section" {
   play(() => {
-    (_, _, tab) = listening()
+    (_, tab) = listening()
     tab.finger_down(cell(5), 10.0, 10.0)
     tab.finger_move(cell(8), 10.0, 10.0)
     tab.finger_up()
@@ -80,7 +63,7 @@ test "a finger marks by sliding along a section" {
 
 test "the keys reach every minute" {
   play(() => {
-    (_, _, tab) = listening()
+    (_, tab) = listening()
     tab.press_in(cell(4), "left")
     tab.press("space")
     tab.press_in(cell(18), "right")
@@ -92,7 +75,7 @@ test "the keys reach every minute" {
 
 test "a listener has to say whether they work in the field, but needn't have been lost" {
   play(() => {
-    (bo, id, tab) = listening()
+    (Seminar { bo, id, .. }, tab) = listening()
     tab.click("Send report")
     expect tab.is_visible("Say whether you work in this field.") and saved_report(bo, id) is none
     tab.click("Yes, I'm a specialist")
@@ -103,7 +86,7 @@ test "a listener has to say whether they work in the field, but needn't have bee
 
 test "a listener's stretches are read back in words, and each can have a reason" {
   play(() => {
-    (bo, id, tab) = listening()
+    (Seminar { bo, id, .. }, tab) = listening()
     expect tab.has_text(css(".tally"), "you followed the whole talk")
     for minute in [0, 6, 7, 8, 9, 19] { tab.click(cell(minute)) }
     expect tab.texts(css(".stretches p")) == [
@@ -124,7 +107,7 @@ test "a listener's stretches are read back in words, and each can have a reason"
 
 test "a listener changes their report and then withdraws it, and is told where it stands" {
   play(() => {
-    (bo, id, tab) = listening()
+    (Seminar { bo, id, .. }, tab) = listening()
     tab.click("No, I'm an outsider")
     expect tab.is_visible("Not sent yet")
     tab.click("Send report")
@@ -148,7 +131,7 @@ test "a listener changes their report and then withdraws it, and is told where i
 
 test "withdrawing clears unsaved changes too, and the next report goes through" {
   play(() => {
-    (bo, id, tab) = listening()
+    (Seminar { bo, id, .. }, tab) = listening()
     tab.click("No, I'm an outsider")
     tab.click("Send report")
     tab.click(cell(7))
@@ -163,71 +146,9 @@ test "withdrawing clears unsaved changes too, and the next report goes through" 
   })
 }
 
-test "if the speaker shortens the talk meanwhile, the listener is told and can mend their marks" {
-  play(() => {
-    (bo, id, tab) = listening()
-    tab.click("No, I'm an outsider")
-    for minute in [5, 19] { tab.click(cell(minute)) }
-    revise_elsewhere(signed_in("ann"), id, [:removes(3)])
-
-    tab.click("Send report")
-    expect tab.has_text(css("aside"), "The speaker has changed the sections.")
-    expect saved_report(bo, id) is none
-    tab.click("Send report")
-    expect tab.is_visible("You've marked minutes that are past the end of the talk.")
-    tab.click("Unmark minutes 19 to 20")
-    tab.click("Send report")
-    expect saved_report(bo, id)?.stretches == spans([(5, 6)])
-  })
-}
-
-test "marks that were left unsent aren't quietly moved to other sections" {
-  play(() => {
-    (bo, id, tab) = listening()
-    tab.click("No, I'm an outsider")
-    tab.click("Lost for all of 2, Braiding")
-    wait(2s)
-    tab.click("Talks")
-    revise_elsewhere(signed_in("ann"), id, [:removes(0)])
-
-    tab.click("Anyons")
-    tab.click("Send report")
-    expect saved_report(bo, id) is none
-    expect tab.has_text(css("aside"), "The speaker has changed the sections.")
-  })
-}
-
-// All but the first two move Braiding's minutes.
-pub const tried_revisions: List<Revision> = [
-  :nothing, :new_date, :retimes(0, 6), :moves_to_front(1), :removes(0),
-]
-
-test "however a listener comes back, they're stopped once if the sections changed under their marks" {
-  detour = each(Detour.stays, :follows_a_link, :reloads, :closes_the_tab)
-  revision = each(tried_revisions)
-  play(() => {
-    var (bo, id, tab) = listening()
-    tab.click("No, I'm an outsider")
-    tab.click("Lost for all of 2, Braiding")
-    wait(2s)
-    tab = detour.take_while(bo, tab, link: "Anyons", () => {
-      revise_elsewhere(signed_in("ann"), id, [revision])
-    })
-
-    tab.click("Send report")
-    if revision is not :nothing | :new_date {
-      expect saved_report(bo, id) is none
-      wait(2s)
-      tab.click("Send report")
-    }
-
-    expect saved_report(bo, id)?.stretches == spans([(4, 10)])
-  })
-}
-
 test "marks that haven't been sent outlast a reload, and a missing answer is pointed out" {
   play(() => {
-    (bo, id, tab) = listening()
+    (Seminar { bo, id, .. }, tab) = listening()
     for minute in [5, 6] { tab.click(cell(minute)) }
     tab.click("Send report")
     expect saved_report(bo, id) is none and tab.is_focused("Yes, I'm a specialist")
@@ -242,7 +163,7 @@ test "marks that haven't been sent outlast a reload, and a missing answer is poi
 
 test "marks from a phone don't silently replace those that were just sent from a laptop" {
   play(() => {
-    (bo, id, laptop) = listening()
+    (Seminar { bo, id, .. }, laptop) = listening()
     phone = bo.open_tab("/talks/{id}", browser: "phone")
     for tab in [laptop, phone] { tab.click("No, I'm an outsider") }
     laptop.click(cell(2))

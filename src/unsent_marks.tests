@@ -1,31 +1,20 @@
 // Scenes in which the speaker changes the sections under marks that haven't been sent.
 import random
 import test_tabs { BrowserTab, TabStorageArea, css }
-import server/scenarios { TestClient, wait }
+import server/scenarios { wait }
 import ../share/outline { Sections, sample_outline }
 import ../share/stretches { spans }
-import ./account { joined }
 import ./helpers/detours { Detour, lose }
+import ./helpers/listening { Seminar, cell, listening, marked_minutes, seminar }
 import ./helpers/revisions { Revision, revise_elsewhere, revised, save_elsewhere }
 import ./main { play }
-import ./report_form { cell, marked_minutes, tried_revisions }
 import ./reports { saved_report }
-import ./stages { opened_talk }
 import ./talks
 
 with scenarios, test_tabs
 
-data Seminar { ann: TestClient, bo: TestClient, id: Text }
-
-fn seminar() -> Seminar {
-  (ann, bo) = (joined("ann"), joined("bo"))
-  Seminar { id: opened_talk(ann), ann, bo }
-}
-
-fn Seminar.open_form(self) -> BrowserTab { @bo.open_tab("/talks/{@id}") }
-
-fn Seminar.mark_braiding(self) -> BrowserTab {
-  tab = @open_form()
+fn mark_braiding(anyons: Seminar) -> BrowserTab {
+  tab = anyons.open_form()
   tab.click("No, I'm an outsider")
   wait(10s)
   tab.click("Lost for all of 2, Braiding")
@@ -33,52 +22,114 @@ fn Seminar.mark_braiding(self) -> BrowserTab {
   tab
 }
 
-fn Seminar.expect_one_refusal(self, tab: BrowserTab) {
+fn expect_one_refusal(anyons: Seminar, tab: BrowserTab) {
   tab.click("Send report")
-  expect @ann.send(Server.talks.get(@id)).my_part == :speaker(0)
+  expect anyons.ann.send(Server.talks.get(anyons.id)).my_part == :speaker(0)
   expect tab.has_text(css("aside"), "Check your marks, and send them again.")
   wait(2s)
   tab.click("Send report")
-  expect saved_report(@bo, @id)?.stretches == spans([(4, 10)])
+  expect saved_report(anyons.bo, anyons.id)?.stretches == spans([(4, 10)])
+}
+
+test "if the speaker shortens the talk meanwhile, the listener is told and can mend their marks" {
+  play(() => {
+    (Seminar { ann, bo, id }, tab) = listening()
+    tab.click("No, I'm an outsider")
+    for minute in [5, 19] { tab.click(cell(minute)) }
+    revise_elsewhere(ann, id, [:removes(3)])
+
+    tab.click("Send report")
+    expect tab.has_text(css("aside"), "The speaker has changed the sections.")
+    expect saved_report(bo, id) is none
+    tab.click("Send report")
+    expect tab.is_visible("You've marked minutes that are past the end of the talk.")
+    tab.click("Unmark minutes 19 to 20")
+    tab.click("Send report")
+    expect saved_report(bo, id)?.stretches == spans([(5, 6)])
+  })
+}
+
+test "marks that were left unsent aren't quietly moved to other sections" {
+  play(() => {
+    (Seminar { ann, bo, id }, tab) = listening()
+    tab.click("No, I'm an outsider")
+    tab.click("Lost for all of 2, Braiding")
+    wait(2s)
+    tab.click("Talks")
+    revise_elsewhere(ann, id, [:removes(0)])
+
+    tab.click("Anyons")
+    tab.click("Send report")
+    expect saved_report(bo, id) is none
+    expect tab.has_text(css("aside"), "The speaker has changed the sections.")
+  })
+}
+
+// Changes to the sample. All but the first two move Braiding's minutes.
+const tried_revisions: List<Revision> = [
+  :nothing, :new_date, :retimes(0, 6), :moves_to_front(1), :removes(0),
+]
+
+test "however a listener comes back, they're stopped once if the sections changed under their marks" {
+  detour = each(Detour.stays, :follows_a_link, :reloads, :closes_the_tab)
+  revision = each(tried_revisions)
+  play(() => {
+    var (Seminar { ann, bo, id }, tab) = listening()
+    tab.click("No, I'm an outsider")
+    tab.click("Lost for all of 2, Braiding")
+    wait(2s)
+    tab = detour.take_while(bo, tab, link: "Anyons", () => {
+      revise_elsewhere(ann, id, [revision])
+    })
+
+    tab.click("Send report")
+    if revision is not :nothing | :new_date {
+      expect saved_report(bo, id) is none
+      wait(2s)
+      tab.click("Send report")
+    }
+
+    expect saved_report(bo, id)?.stretches == spans([(4, 10)])
+  })
 }
 
 test "a mark in a second tab doesn't vouch for the first tab's" {
   play(() => {
     anyons = seminar()
-    first = anyons.mark_braiding()
+    first = mark_braiding(anyons)
     revise_elsewhere(anyons.ann, anyons.id, [:removes(0)])
     anyons.open_form().press_in(cell(12), "space")
-    anyons.expect_one_refusal(first)
+    expect_one_refusal(anyons, first)
   })
 }
 
 test "marks that are put back after the browser was killed are checked against the new sections" {
   play(() => {
     anyons = seminar()
-    killed = anyons.mark_braiding()
+    killed = mark_braiding(anyons)
     lose(killed, :local)
     killed.close()
     revise_elsewhere(anyons.ann, anyons.id, [:removes(0)])
     tab = anyons.open_form()
     expect marked_minutes(tab, talk_minutes: 16) == [4, 5, 6, 7, 8, 9]
-    anyons.expect_one_refusal(tab)
+    expect_one_refusal(anyons, tab)
   })
 }
 
 test "if the page can't tell which sections were marked, the listener is asked to check" {
   play(() => {
     anyons = seminar()
-    tab = anyons.mark_braiding()
+    tab = mark_braiding(anyons)
     for area in [TabStorageArea.local, :unsent] { lose(tab, area) }
     tab.reload()
-    anyons.expect_one_refusal(tab)
+    expect_one_refusal(anyons, tab)
   })
 }
 
 test "a double click doesn't get past the question" {
   play(() => {
     anyons = seminar()
-    tab = anyons.mark_braiding()
+    tab = mark_braiding(anyons)
     revise_elsewhere(anyons.ann, anyons.id, [:removes(0)])
     tab.double_click("Send report")
     expect saved_report(anyons.bo, anyons.id) is none
@@ -88,8 +139,8 @@ test "a double click doesn't get past the question" {
 test "nobody is asked to check marks that another tab had too, and has changed" {
   play(() => {
     anyons = seminar()
-    first = anyons.mark_braiding()
-    anyons.mark_braiding().press_in(cell(12), "space")
+    first = mark_braiding(anyons)
+    mark_braiding(anyons).press_in(cell(12), "space")
     first.reload()
     first.click("Send report")
     expect saved_report(anyons.bo, anyons.id)?.stretches == spans([(4, 10)])
@@ -99,7 +150,7 @@ test "nobody is asked to check marks that another tab had too, and has changed" 
 test "nor those that they added while their report was on its way" {
   play(() => {
     anyons = seminar()
-    tab = anyons.mark_braiding()
+    tab = mark_braiding(anyons)
     tab.set_network(:late_reply(1s))
     tab.click("Send report")
     tab.press_in(cell(12), "space")
@@ -136,7 +187,7 @@ fn steps_from(seed: Int) -> List<Step> {
 }
 
 // Presses until the report is saved, and returns how often the listener was asked to check.
-fn Seminar.send_from(self, tab: BrowserTab) -> Int {
+fn send_from(anyons: Seminar, tab: BrowserTab) -> Int {
   var times_asked = 0
   if tab.is_visible("Keep mine") { tab.click("Keep mine") }
   tab.click("No, I'm an outsider")
@@ -182,7 +233,7 @@ test "no mark is saved against other sections unless its listener is asked, and 
           is_undisturbed = false
         }
         :send(tab) => {
-          times_asked = anyons.send_from(tabs[tab])
+          times_asked = send_from(anyons, tabs[tab])
           sent = marked_minutes(tabs[tab], talk_minutes: 16)
           if sent.any(it => marked_on[it] != outline.sections) { expect times_asked == 1 }
           expect times_asked <= if is_undisturbed { 0 } else { 1 }
