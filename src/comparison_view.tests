@@ -238,6 +238,17 @@ test "a newcomer can see a comparison in the example" {
   })
 }
 
+test "each chart's caption says what the chosen section cost, or that it isn't in that rehearsal" {
+  play(() => {
+    tab = joined("ann").open_tab("/example/compare")
+    expect tab.texts(css("figcaption")) == List.filled(2, Text("Choose a section to shade it."))
+    tab.click("The braid group")
+    [earlier, later] = tab.texts(css("figcaption")) else panic("there should be two charts")
+    expect earlier.contains("“The braid group” lost 2 of 8 listeners, who missed 21 min in all.")
+    expect later == "The section that you chose, “The braid group”, isn't in this rehearsal."
+  })
+}
+
 test "the largest table fits a phone, and can be read to its last row" {
   set_time_limit(2m)
   play(() => {

@@ -293,15 +293,36 @@ test "someone who has no talks yet can look at an example" {
   })
 }
 
+fn downloaded_rows(tab: BrowserTab) -> List<Text> {
+  tab.click("Download as CSV")
+  tab.downloads()[0].text().lines().map(line => Text(line.trim()))
+}
+
 test "the curves can be downloaded, with a row for each minute" {
   play(() => {
-    tab = speakers_tab(sample_reports())
-    tab.click("Download as CSV")
-    rows = tab.downloads()[0].text().lines().map(line => Text(line.trim()))
+    rows = downloaded_rows(speakers_tab(sample_reports()))
     expect rows.size == 21
     expect rows[0].ends_with(
       "minute,section,everyone_following,everyone_total,specialists_following,specialists_total,outsiders_following,outsiders_total"
     )
     expect rows[7] == "6,Braiding,1,5,1,2,0,3" and rows[20] == "19,Outlook,3,5,1,2,2,3"
+  })
+}
+
+test "with a lone specialist and nobody who came back, the summary and the CSV are for everyone" {
+  play(() => {
+    var outline = sample_outline()
+    outline.sections[1].title = "Braiding, gently"
+    lost: List<List<(Minute, Minute)>> = [[], [], [(4, 20)], [(18, 20)]]
+    reports = lost.map(pairs => Report { background: :outsider, stretches: spans(pairs) })
+      + [Report { background: :specialist }]
+    ann = joined("ann")
+    tab = ann.open_tab("/talks/{finished_talk(ann, reports, outline: outline)}")
+    expect tab.texts(css(".stats dd")) == ["82%", "60%", "3 of 5", "2 of 5"]
+    expect tab.is_visible("Nobody who got lost came back.")
+
+    rows = downloaded_rows(tab)
+    expect rows.size == 21 and rows[0] == "minute,section,everyone_following,everyone_total"
+    expect rows[5] == `4,"Braiding, gently",4,5` and rows[20] == "19,Outlook,3,5"
   })
 }

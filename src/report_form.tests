@@ -4,9 +4,11 @@ import test_tabs { BrowserTab, css }
 import server/scenarios { wait }
 import ../share/report { Report }
 import ../share/stretches { Stretch, spans }
-import ./helpers/listening { Seminar, cell, listening, marked_minutes }
+import ./helpers/listening { Seminar, cell, listening, marked_minutes, seminar }
 import ./main { play }
 import ./reports { saved_report }
+import ./stages { closing }
+import ./talks
 
 with scenarios, test_tabs
 
@@ -176,5 +178,33 @@ test "marks from a phone don't silently replace those that were just sent from a
     phone.click("Keep mine")
     phone.click("Save changes")
     expect saved_report(bo, id)?.stretches == spans([(12, 13)])
+  })
+}
+
+test "a listener's card follows their report, which they can still read once the talk is closed" {
+  play(() => {
+    Seminar { ann, bo, id } = seminar()
+    (tab, status) = (bo.open_tab("/"), css(".card .status"))
+    expect tab.texts(status) == ["Say where you got lost"]
+    tab.click("Anyons")
+    for minute in 5..8 { tab.click(cell(minute)) }
+    tab.type("Reason for minutes 5 to 8", "Too fast")
+    tab.click("No, I'm an outsider")
+    tab.click("Send report")
+    tab.click("Talks")
+    expect tab.texts(status) == ["Sent, and you can still change it"]
+
+    tab.click("Anyons")
+    tab.click("Withdraw")
+    tab.click("Cancel")
+    expect ann.send(Server.talks.get(id)).my_part == :speaker(1)
+
+    ann.send(closing(id, has_enough_reports: false))
+    tab.visit("/")
+    expect tab.texts(status) == ["Closed"]
+    tab.click("Anyons")
+    expect tab.is_visible("You missed 3 of 20 min.")
+    expect tab.texts(css(".stretches p"))
+      == ["Lost 1 min into “Braiding”, and back 3 min later. Too fast"]
   })
 }

@@ -5,7 +5,9 @@ import test_tabs { css }
 import server/scenarios { becomes_true, wait }
 import ../share/outline { Section, sample_outline }
 import ./account { joined }
-import ./helpers/rehearsing { saved_talks, speak_for, type_new_talk }
+import ./helpers/rehearsing {
+  Rehearsing, rehearsing, saved_talks, speak_for, stopwatch_of, type_new_talk,
+}
 import ./main { play }
 import ./stages { opened_talk }
 import ./talks
@@ -119,5 +121,33 @@ test "the keyboard is at the sections when the stopwatch closes" {
     tab.click("Time it as I speak")
     tab.press_in(button, "enter")
     expect tab.is_focused(css("fieldset"))
+  })
+}
+
+test "a time that's corrected by hand outlasts a reload" {
+  play(() => {
+    Rehearsing { ann, tab, .. } = rehearsing([2, 9, 7, 3])
+    tab.type("Minutes of section 2", "10")
+    wait(3s)
+    tab.reload()
+    tab.click("Save")
+    expect saved_talks(ann) == ["Anyons: Motivation 2, Braiding 10, Results 7, Outlook 3"]
+  })
+}
+
+test "a second run goes through the sections as they were edited after the first" {
+  play(() => {
+    Rehearsing { ann, tab, .. } = rehearsing([2, 9, 7, 3])
+    tab.click("Add a section")
+    tab.type("Title of section 5", "Questions")
+    tab.click("Remove section 1")
+    tab.click("Time it as I speak")
+    expect stopwatch_of(tab)[..2] == ["Section 1 of 4", "Braiding"]
+    speak_for(tab, [1, 2, 3])
+    wait(4m)
+    tab.reload()
+    tab.click("Finish")
+    tab.click("Save")
+    expect saved_talks(ann) == ["Anyons: Braiding 1, Results 2, Outlook 3, Questions 4"]
   })
 }

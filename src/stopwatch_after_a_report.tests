@@ -195,3 +195,21 @@ test "times that can't be kept as they are stay until the speaker has put that r
     expect saved_talks(ann).last() == "Anyons: Motivation 46, Braiding 46, Results 46, Outlook 42"
   })
 }
+
+test "rehearsing again leaves the run with its talk, and it's then kept as the next rehearsal" {
+  play(() => {
+    run = rehearsing([2, 9, 7, 3])
+    Rehearsing { ann, id, tab } = run
+    run.open_and_report()
+    tab.visit("/talks/{id}")
+    tab.click("Rehearse again")
+    tab.click("Save")
+    expect saved_talks(ann) == [as_planned, as_planned]
+
+    tab.visit("/talks/{id}")
+    tab.click("Back to your timed run")
+    tab.click("Keep as a new draft")
+    expect tab.is_visible("Rehearsal 3 of 3")
+    expect saved_talks(ann) == [as_planned, as_planned, as_timed]
+  })
+}

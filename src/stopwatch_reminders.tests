@@ -1,7 +1,8 @@
 // Scenes in which a talk's own screen reminds its speaker of a run that hasn't been saved.
 import test_tabs { BrowserTab, css }
 import server/scenarios { wait }
-import ./helpers/rehearsing { Rehearsing, as_planned, as_timed, rehearsing, saved_talks }
+import ../share/outline { sample_outline }
+import ./helpers/rehearsing { Rehearsing, as_planned, as_timed, rehearsing, saved_talks, speak_for }
 import ./main { play }
 import ./stages { closing }
 import ./talks
@@ -63,5 +64,22 @@ test "at any stage a run is mentioned until it's over, and opening asks if that 
     expect not mentions_a_run(tab)
     tab.reload()
     expect not mentions_a_run(tab)
+  })
+}
+
+test "saving one talk's run leaves another's, which only that talk's screen mentions" {
+  play(() => {
+    Rehearsing { ann, id, tab } = rehearsing([2, 9, 7, 3])
+    tab.visit("/talks/{ann.send(Server.talks.create(sample_outline("Bosons")))}/edit")
+    tab.click("Time it as I speak")
+    speak_for(tab, [1, 1, 1, 1])
+    tab.click("Save")
+    expect tab.texts(css("h1")) == ["Bosons"] and not mentions_a_run(tab)
+
+    tab.visit("/talks/{id}")
+    expect tab.is_visible("This talk has unsaved times, from a run on this device.")
+    tab.click("Back to your timed run")
+    tab.click("Save")
+    expect saved_talks(ann) == [as_timed, "Bosons: Motivation 1, Braiding 1, Results 1, Outlook 1"]
   })
 }
