@@ -177,7 +177,8 @@ fn check_ids(outline: Outline) {
   if not outline.has_distinct_ids() { fail calls.invalid("Two sections have the same id.") }
 }
 
-// Returns the new draft's id. Here and below, `run` is the timed run that the minutes come from.
+// Returns the new draft's id. Here and below, `run` is the id of the timed run that gave the
+// minutes.
 export mutation create(
   user: User,
   edit db: State,

@@ -12,14 +12,14 @@ import ./layout { Shell }
 import ./outline_fields { OutlineFields, add_section }
 import ./run_notices { ChangesSinceRun, UnsavedTimesNotice }
 import ./talk_parts { RehearsalNumber }
-import ./timed_outline { Typed }
-import ./timing { ForgetOnceSaved, RunningStopwatch, fill, timing_of }
+import ./timing { ForgetOnceSaved, RunningStopwatch, timing_of }
+import ./typed_outline { Typed, fill }
 
 view NewTalkScreen() at "/new" in Shell {
   live timing = timing_of(none)
   var today = locale.local_date(Clock.now())
   var draft = Draft<Outline>.blank().preset((edit new) => {
-    if @timing.timed is some(timed) { return fill(edit new, timed.typed) }
+    if @timing.run is some(run) { return fill(edit new, run.typed) }
     if @today is some(date) { new.date.set(date) }
     add_section(edit new, 0)
   })
@@ -39,9 +39,9 @@ view NewTalkScreen() at "/new" in Shell {
     edits={edit @draft}
     key={"1{@timing.suffix}"}
     on.submit={
-      run = @timing.run_id
-      id = await Server.talks.create(form, run: run)
-      @timing.forget(run)
+      run_id = @timing.run_id
+      id = await Server.talks.create(form, run: run_id)
+      @timing.forget(run_id)
       router.replace("/talks/{id}")
     }
   >
@@ -61,7 +61,7 @@ view NewTalkScreen() at "/new" in Shell {
       </button>
     </footer>
   </form>
-  if @timing.run_id is some(run) { <ForgetOnceSaved run={run} timing={@timing}/> }
+  if @timing.run_id is some(run_id) { <ForgetOnceSaved run_id={run_id} timing={@timing}/> }
   <RunningStopwatch outline={edit @draft} saved={Typed {}} timing={@timing}/>
 }
 
@@ -71,7 +71,7 @@ view EditTalkScreen(id: Text) at "/talks/{id}/edit" in Shell {
   live timing = timing_of(id)
 
   <title>"Edit your talk"</title>
-  if @timing.run_id is some(run) { <ForgetOnceSaved run={run} timing={@timing}/> }
+  if @timing.run_id is some(run_id) { <ForgetOnceSaved run_id={run_id} timing={@timing}/> }
   if @saved.is_fixed and not @timing.is_pending {
     <h1>"Listeners have marked this outline, so it can't be changed now."</h1>
     <a href="/">"Go to the talks"</a>
@@ -85,15 +85,15 @@ view EditTalkScreen(id: Text) at "/talks/{id}/edit" in Shell {
 view EditForm(id: Str, saved: OutlineToEdit, earlier: Rehearsal?, timing: timing_of) {
   live as_saved = Typed.of(saved.outline)
   var draft = Draft.of(saved.outline).preset((edit new) => {
-    if timing.timed is some(timed) { fill(edit new, timed.over(@as_saved)) }
+    if timing.run is some(run) { fill(edit new, run.over(@as_saved)) }
   })
 
   // A form that's been typed in would take new minutes from elsewhere in place of a time that
   // matched the plan. So at a clash it starts afresh from the run.
-  live clashes = timing.timed.map(timed => timed.would_replace(@as_saved).join("")) else ""
+  live clashes = timing.run.map(run => run.would_replace(@as_saved).join("")) else ""
 
-  fn leave_for(talk_id: Str, ended_run: Int?) {
-    timing.forget(ended_run)
+  fn leave_for(talk_id: Str, ended_run_id: Int?) {
+    timing.forget(ended_run_id)
     router.push("/talks/{talk_id}")
   }
 
@@ -102,14 +102,14 @@ view EditForm(id: Str, saved: OutlineToEdit, earlier: Rehearsal?, timing: timing
     edits={edit @draft}
     key={"{id}{timing.suffix}{@clashes}"}
     on.submit={
-      run = timing.run_id
+      run_id = timing.run_id
       if saved.is_fixed {
         // allow(unchecked-edit): this adds a talk, so there's nothing to overwrite.
-        leave_for(await Server.talks.rehearse_again(id, form, run: run), run)
+        leave_for(await Server.talks.rehearse_again(id, form, run: run_id), run_id)
         toasts.show("This is a new draft. The earlier talk keeps its reports.")
       } else {
-        await Server.talks.update(id, form, run: run)
-        leave_for(id, run)
+        await Server.talks.update(id, form, run: run_id)
+        leave_for(id, run_id)
       }
     }
   >
@@ -122,8 +122,8 @@ view EditForm(id: Str, saved: OutlineToEdit, earlier: Rehearsal?, timing: timing
       earlier={earlier}
     />
     <drafts.Autosave name="outline{timing.suffix}"/>
-    if timing.timed is some(timed) {
-      <ChangesSinceRun timed={timed} saved={@as_saved} is_fixed={saved.is_fixed}/>
+    if timing.run is some(run) {
+      <ChangesSinceRun run={run} saved={@as_saved} is_fixed={saved.is_fixed}/>
     }
     if saved.is_fixed {
       <p class="alert warning" role="status">

@@ -7,8 +7,8 @@ import ../../share/costs { cost_of }
 import ../../share/outline { Outline, Section, SectionMinutes, max_sections }
 import ./layout { Field }
 import ./talk_parts { SectionNumber }
-import ./timed_outline { Typed }
 import ./timing { TimingButton, timing_of }
+import ./typed_outline { Typed }
 
 const usual_minutes = 5
 

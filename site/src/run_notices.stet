@@ -1,6 +1,7 @@
 // What a speaker is told about a timed run that hasn't been saved.
 import icons { Icon }
-import ./timed_outline { TimedOutline, Typed }
+import ./timed_run { TimedRun }
+import ./typed_outline { Typed }
 
 // This is for the talk's own screen, which shows the times that are saved.
 pub view UnsavedRunNotice(talk_id: Str) {
@@ -31,10 +32,10 @@ pub view UnsavedTimesNotice(on.discard) {
 }
 
 // Says what has been saved from elsewhere since the run began.
-pub view ChangesSinceRun(timed: TimedOutline, saved: Typed, is_fixed: Bool) {
-  live replaced = timed.would_replace(saved)
+pub view ChangesSinceRun(run: TimedRun, saved: Typed, is_fixed: Bool) {
+  live replaced = run.would_replace(saved)
 
-  if saved.ids() != timed.base.ids() {
+  if saved.ids() != run.base.ids() {
     <p class="alert warning" role="status">
       "The sections have changed since this run began. Each time stays with its own section, so a removed one's is dropped, and an added one keeps its minutes. Check them before you save."
     </p>

@@ -27,7 +27,7 @@ pub view SpeakerView(talk: Talk, report_count: Int) {
   live is_finished = talk.stage is :closed and @standing.has_enough_reports
   live timing = timing_of(talk.id)
 
-  if @timing.run_id is some(run) { <ForgetOnceSaved run={run} timing={@timing}/> }
+  if @timing.run_id is some(run_id) { <ForgetOnceSaved run_id={run_id} timing={@timing}/> }
   <TalkHeader talk={talk}>
     <div class="row">
       if @is_finished { <CompareLink id={talk.id}/> }

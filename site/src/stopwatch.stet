@@ -5,9 +5,9 @@ import ../../share/outline { SectionMinutes }
 
 // When the talk began, and when each section so far ended. These are times of day, which keep
 // running while a phone sleeps.
-pub data Run { started: Moment, ends: List<Moment> = [] }
+pub data Presses { started: Moment, ends: List<Moment> = [] }
 
-Run is Json
+Presses is Json
 
 // `ends` has the time from the start of the talk to the end of each section. It's those that are
 // rounded, and not the lengths, so that the errors don't add up.
@@ -31,13 +31,13 @@ fn clock_face(time: Duration) -> Text {
 // `on.finish` gets the length of each of the `titles`.
 pub view Stopwatch(
   titles: [Text],
-  run: Run,
-  on.step: Run,
+  presses: Presses,
+  on.step: Presses,
   on.finish: List<SectionMinutes>,
   on.cancel,
 ) {
   var now = Clock.now()
-  live current = run.ends.size
+  live current = presses.ends.size
 
   // This starts over with each section, whose clock would otherwise lag by up to a second.
   task tick {
@@ -51,16 +51,16 @@ pub view Stopwatch(
 
   fn end_section() {
     @now = Clock.now()
-    ends = run.ends + [@now]
+    ends = presses.ends + [@now]
     if ends.size >= titles.size {
-      on.finish(whole_minutes(ends.map(end => end - run.started)))
+      on.finish(whole_minutes(ends.map(end => end - presses.started)))
     } else {
-      on.step(Run { ..run, ends })
+      on.step(Presses { ..presses, ends })
     }
   }
 
   fn go_back() {
-    var earlier = copy run
+    var earlier = copy presses
     _ = earlier.ends.pop()
     on.step(earlier)
   }
@@ -70,8 +70,8 @@ pub view Stopwatch(
     <div class="stopwatch">
       <p class="muted">"Section {@current + 1} of {titles.size}"</p>
       <h2>{titles.get(@current) else ""}</h2>
-      <p role="timer">{clock_face(@now - (run.ends.last() else run.started))}</p>
-      <p class="muted">"{clock_face(@now - run.started)} since you began"</p>
+      <p role="timer">{clock_face(@now - (presses.ends.last() else presses.started))}</p>
+      <p class="muted">"{clock_face(@now - presses.started)} since you began"</p>
       <button type="button" class="primary" autofocus on.click={end_section()}>
         if titles.get(@current + 1) is some(next) { "Next: {next}" } else { "Finish" }
       </button>

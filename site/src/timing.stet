@@ -1,42 +1,41 @@
 // Keeps a timed run on the device, and ties it to the editor's form.
-import drafts
 import editing { Draft }
 import icons { Icon }
 import storage
 import widgets/toasts
 import ../../share/outline { Outline, SectionMinutes }
 import ../../src/talks
-import ./stopwatch { Run, Stopwatch }
-import ./timed_outline { Row, TimedOutline, Typed }
+import ./earlier_release { leftovers_at }
+import ./stopwatch { Presses, Stopwatch }
+import ./timed_run { RunStage, TimedRun }
+import ./typed_outline { Typed, fill, typed_in }
 
 // The timing of one talk, or of a new one if there's no id. It's the same in every tab, and is kept
 // until its times are saved or discarded, since losing it would mean giving the talk again.
 pub helper timing_of(talk_id: Str?) {
   live editor = if talk_id is some(id) { "talks/{id}/edit" } else { "new" }
-  live kept = storage.slot<TimedOutline?>("timed outline at {@editor}", none, area: :unsent)
+  live kept = storage.slot<TimedRun?>("timed outline at {@editor}", none, area: :unsent)
+  live leftovers = leftovers_at(@editor)
+  live stage: RunStage? = if @kept.value is some(run) { run.stage() } else { @leftovers.stage }
 
-  // Earlier releases kept just these, and left a run's sections and times to the form's draft.
-  live kept_bare_run = storage.slot<Run?>("stopwatch at {@editor}", none)
-  live has_timed_draft = storage.slot("unsaved times at {@editor}", false)
-
-  pub live timed = @kept.value
-  pub live run_id = @timed?.id
-  pub live bare_run = @kept_bare_run.value
-
-  pub live has_unsaved_times = @timed?.has_times == true
-    or (@has_timed_draft.value and drafts.all.any(draft => draft.path == "/{@editor}"))
-
-  pub live is_pending = @has_unsaved_times or @timed is not none or @bare_run is not none
+  pub live run = @kept.value
+  pub live run_id = @run?.id
+  pub live is_pending = @stage is not none
+  pub live has_unsaved_times = @stage is some(:timed | :timing_again(_))
 
   // This ends the form's key and its draft's name. So every tab's form starts afresh from a run,
   // and typing that was done without it can't be put back in its place.
-  pub live suffix = if @timed is some(timed) { " of run {timed.id}" } else { "" }
+  pub live suffix = if @run_id is some(id) { " of run {id}" } else { "" }
+
+  // The run that the stopwatch shows over a form.
+  pub fn run_in(outline: Draft<Outline>, saved: Typed) -> TimedRun? {
+    @run else @leftovers.run_in(outline, saved)
+  }
 
   // Returns false, and leaves the run alone, if another tab has changed it unnoticed.
-  pub fn set(to: TimedOutline?) -> ignorable Bool {
-    if @bare_run is not none { @kept_bare_run.set(none) }
-    if @has_timed_draft.value { @has_timed_draft.set(false) }
-    seen = copy @timed
+  pub fn set(to: TimedRun?) -> ignorable Bool {
+    @leftovers.give_way_to(to)
+    seen = copy @run
     @kept.change(it => {
       is_current = it == seen
       if is_current { it = copy to }
@@ -45,41 +44,19 @@ pub helper timing_of(talk_id: Str?) {
   }
 
   // Another tab may have begun a later run meanwhile, which stays.
-  pub fn forget(run: Int?) {
-    if run == @run_id { set(none) }
+  pub fn forget(ended_id: Int?) {
+    if ended_id == @run_id { set(none) }
   }
 }
 
 // Ends a run once the server has it, since the page that saved it may not have stayed to hear that.
-pub view ForgetOnceSaved(run: Int, timing: timing_of) {
-  live is_saved = Server.talks.is_run_saved(run)
+pub view ForgetOnceSaved(run_id: Int, timing: timing_of) {
+  live is_saved = Server.talks.is_run_saved(run_id)
 
   task forget {
     run while @is_saved == true
 
-    timing.forget(run)
-  }
-}
-
-fn typed_in(outline: Draft<Outline>) -> Typed {
-  rows = outline.sections.map(section => Row {
-    id: section.id.value() else panic("every row has an id"),
-    title: section.title.text(),
-    minutes: section.minutes.value(),
-  })
-
-  Typed { title: outline.title.text(), date: outline.date.value(), rows }
-}
-
-pub fn fill(edit outline: Draft<Outline>, typed: Typed) {
-  outline = Draft<Outline>.blank()
-  editing.enter(edit outline.title, typed.title)
-  if typed.date is some(date) { outline.date.set(date) }
-  for row in typed.rows {
-    edit section = outline.sections.add()
-    section.id.set(row.id)
-    editing.enter(edit section.title, row.title)
-    if row.minutes is some(minutes) { section.minutes.set(minutes) }
+    timing.forget(run_id)
   }
 }
 
@@ -89,16 +66,17 @@ pub view TimingButton(outline: Draft<Outline>, saved: Typed, timing: timing_of, 
     class="ghost"
     disabled={is_open or outline.sections.is_empty()}
     on.click={
-      timed = TimedOutline {
-        id: Random.below(1 << 50),
-        base: saved,
-        typed: typed_in(outline),
-        run: Run { started: Clock.now() },
+      presses = Presses { started: Clock.now() }
+      run = TimedRun(
+        Random.below(1 << 50),
+        saved,
+        typed_in(outline),
+        presses,
         has_times: timing.has_unsaved_times,
-      }
+      )
 
       // The run has what was typed now, so the form's own draft of that goes.
-      if timing.set(timed) { form.reset() }
+      if timing.set(run) { form.reset() }
     }
   >
     <Icon name={icons.timer}/>
@@ -113,22 +91,10 @@ pub view RunningStopwatch(
   timing: timing_of,
   is_fixed: Bool = false,
 ) {
-  // A run from an earlier release takes over the form's outline at its next step.
-  live shown = timing.timed else timing.bare_run.map(run => TimedOutline {
-    id: run.started.ms(),
-    base: saved,
-    typed: typed_in(@outline),
-    run,
-    has_times: false,
-  })
+  live shown = timing.run_in(@outline, saved)
 
-  fn step(take to: TimedOutline) -> ignorable Bool {
-    if timing.timed is none { discard_shown_drafts() }
-    timing.set(to)
-  }
-
-  fn finish(timed: TimedOutline, lengths: [SectionMinutes]) {
-    if not step(timed.finished(lengths)) { return }
+  fn finish(run: TimedRun, lengths: [SectionMinutes]) {
+    if not timing.set(run.finished(lengths)) { return }
     Window.focus("sections")
     toasts.show(
       if is_fixed {
@@ -140,13 +106,13 @@ pub view RunningStopwatch(
   }
 
   // What the form had before the run stays, whether that's an earlier run's times or just typing.
-  fn discard(timed: TimedOutline) {
-    if timed.has_times {
-      timing.set(TimedOutline { ..timed, run: none })
+  fn discard(run: TimedRun) {
+    if run.abandoned() is some(earlier) {
+      timing.set(earlier)
     } else {
       // With a fixed outline, the editor goes too.
       if not timing.set(none) or is_fixed { return }
-      typed = timed.over(saved)
+      typed = run.over(saved)
       await next_draw()
       fill(edit @outline, typed)
     }
@@ -154,19 +120,15 @@ pub view RunningStopwatch(
     Window.focus("sections")
   }
 
-  if @shown is some(timed) and timed.run is some(run) and run.ends.size < timed.typed.rows.size {
+  if @shown is some(run)
+      and run.stage() is :timing(presses) | :timing_again(presses)
+      and presses.ends.size < run.typed.rows.size {
     <Stopwatch
-      titles={timed.typed.rows.map(row => row.title)}
-      run={run}
-      on.step={step(TimedOutline { ..timed, run: value })}
-      on.finish={finish(timed, value)}
-      on.cancel={await discard(timed)}
+      titles={run.typed.rows.map(row => row.title)}
+      presses={presses}
+      on.step={timing.set(run.with_presses(value))}
+      on.finish={finish(run, value)}
+      on.cancel={await discard(run)}
     />
-  }
-}
-
-fn discard_shown_drafts() {
-  for draft in copy drafts.all {
-    if draft.has_form and draft.unshown.is_empty() { drafts.discard(draft) }
   }
 }

@@ -1,59 +1,72 @@
-// An outline that's being timed, or has been. It holds all that's needed to show the run in any
-// tab, and to give each section its own time whatever is saved meanwhile.
+// A run is one timing of a talk, from when the stopwatch is started until its times are saved or
+// discarded. It holds all that's needed to show it in any tab, and to give each section its own
+// time whatever is saved meanwhile.
 import json { Json }
-import time
-import ../../share/outline { Outline, SectionMinutes }
-import ./stopwatch { Run }
+import ../../share/outline { SectionMinutes }
+import ./stopwatch { Presses }
+import ./typed_outline { Typed, TypedRow }
 
-// An outline as its form has it, where any part may be blank.
-pub data Typed { title: Text = "", date: time.Date? = none, rows: List<Row> = [] }
-pub data Row { id: Int, title: Text, minutes: SectionMinutes? }
+pub type RunStage =
+  | timing(Presses)
+  | timed                  // The stopwatch has finished, and the times are waiting to be saved.
+  | timing_again(Presses)  // The last times are kept until there are new ones.
 
-pub fn Typed.of(outline: Outline) -> Typed {
-  rows = outline.sections.map(it => Row { id: it.id, title: it.title, minutes: it.minutes })
-  Typed { title: outline.title, date: outline.date, rows }
+pub fn RunStage.of(presses: Presses?, has_times: Bool) -> RunStage {
+  so_far = presses else return :timed
+  if has_times { :timing_again(so_far) } else { :timing(so_far) }
 }
 
-pub fn Typed.ids(self) -> List<Int> { @rows.map(row => row.id) }
+pub type TimedRun {
+  pub readonly id: Int,
+  pub readonly base: Typed,   // what was saved when the run began, which is blank for a new talk
+  pub readonly typed: Typed,  // what the form had then, with the times once they've been taken
 
-fn Typed.row(self, id: Int) -> Row? {
-  claim match result {
-    some(found) => found.id == id and @rows.has(found)
-    none => every row in @rows { row.id != id }
-  }
-
-  @rows.first_where(row => row.id == id)
+  // Devices store a run's stage as these two. Other files go by `stage`.
+  presses: Presses?,
+  has_times: Bool,
 }
 
-pub data TimedOutline {
+pub TimedRun is Json { presses as "run" }
+
+// `has_times` says that `typed` has an earlier run's, which haven't been saved.
+pub fn TimedRun.new(
   id: Int,
-  base: Typed,      // what was saved when the run began, which is blank for a new talk
-  typed: Typed,     // what the form had then, with the times once they've been taken
-  run: Run?,        // while the stopwatch is running
-  has_times: Bool,  // which it keeps while the talk is timed again
+  base: Typed,
+  typed: Typed,
+  presses: Presses,
+  has_times: Bool = false,
+) -> TimedRun {
+  TimedRun { id, base, typed, presses, has_times }
 }
 
-TimedOutline is Json
+pub fn TimedRun.stage(self) -> RunStage { RunStage.of(@presses, @has_times) }
+
+pub fn TimedRun.with_presses(self, presses: Presses) -> TimedRun { TimedRun { ..self, presses } }
+
+// What's left if the stopwatch is stopped before Finish.
+pub fn TimedRun.abandoned(self) -> TimedRun? {
+  if @has_times { TimedRun { ..self, presses: none } } else { none }
+}
 
 // `lengths` are those of the sections that the run began with.
-pub fn TimedOutline.finished(self, lengths: [SectionMinutes]) -> TimedOutline {
+pub fn TimedRun.finished(self, lengths: [SectionMinutes]) -> TimedRun {
   require lengths.size == @typed.rows.size
-  claim result.has_times and result.run is none and result.typed.rows.size == lengths.size
+  claim result.has_times and result.presses is none and result.typed.rows.size == lengths.size
   claim every position, row in result.typed.rows {
     row.id == @typed.rows[position].id and row.minutes == lengths[position]
   }
 
-  rows = List.filled_by(lengths.size, position => Row {
+  rows = List.filled_by(lengths.size, position => TypedRow {
     ..@typed.rows[position],
     minutes: lengths[position],
   })
 
-  TimedOutline { ..self, typed: Typed { ..@typed, rows }, run: none, has_times: true }
+  TimedRun { ..self, typed: Typed { ..@typed, rows }, presses: none, has_times: true }
 }
 
 // What the editor should show, given what's saved now. A part that only one side has changed keeps
 // that change, and if both have, this side's stands.
-pub fn TimedOutline.over(self, saved: Typed) -> Typed {
+pub fn TimedRun.over(self, saved: Typed) -> Typed {
   // No section gets another's time, and one that wasn't timed keeps its minutes.
   claim every row in result.rows {
     match @typed.row(row.id) {
@@ -77,9 +90,9 @@ pub fn TimedOutline.over(self, saved: Typed) -> Typed {
 }
 
 // It's none if either side has removed the section.
-fn TimedOutline.row_over(self, saved: Typed, id: Int) -> Row? {
+fn TimedRun.row_over(self, saved: Typed, id: Int) -> TypedRow? {
   match (@base.row(id), @typed.row(id), saved.row(id)) {
-    (some(base), some(mine), some(theirs)) => Row {
+    (some(base), some(mine), some(theirs)) => TypedRow {
       id,
       title: merged(base.title, mine.title, theirs.title),
       minutes: if @has_times {
@@ -114,7 +127,7 @@ fn merged_order(base: [Int], mine: [Int], theirs: [Int]) -> List<Int> {
 }
 
 // What someone has saved since the run began, and saving its outline would replace.
-pub fn TimedOutline.would_replace(self, saved: Typed) -> List<Text> {
+pub fn TimedRun.would_replace(self, saved: Typed) -> List<Text> {
   shown = @over(saved)
   var replaced = List<Text>()
   if is_replaced(@base.title, saved.title, shown.title) {

@@ -4,12 +4,12 @@ fn sample() -> Typed { Typed.of(sample_outline()) }
 
 // The sample's rows with these ids, in this order. Any other id is a new row of 5 minutes.
 fn with_rows(ids: [Int]) -> Typed {
-  rows = ids.map(id => sample().row(id) else Row { id, title: "New", minutes: 5 })
+  rows = ids.map(id => sample().row(id) else TypedRow { id, title: "New", minutes: 5 })
   Typed { ..sample(), rows }
 }
 
-fn running(typed: Typed) -> TimedOutline {
-  TimedOutline { id: 0, base: sample(), typed, run: Run { started: Clock.now() }, has_times: false }
+fn running(typed: Typed) -> TimedRun {
+  TimedRun(0, sample(), typed, Presses { started: Clock.now() })
 }
 
 fn order_of(mine: [Int], theirs: [Int]) -> List<Int> {
