@@ -5,7 +5,9 @@ import extra/sortable { Sortable }
 import ../../share/comparison { Rehearsal }
 import ../../share/costs { cost_of }
 import ../../share/outline { Outline, Section, SectionMinutes, max_sections }
+import ./ids { random_id }
 import ./layout { Field }
+import ./purpose { Purpose }
 import ./talk_parts { SectionNumber }
 import ./timing { TimingButton, timing_of }
 import ./typed_outline { Typed }
@@ -32,7 +34,7 @@ pub view OutlineFields(
   edit outline: Draft<Outline>,
   timing: timing_of,
   saved: Typed = Typed {},
-  is_fixed: Bool = false,
+  purpose: Purpose = :add,
   is_open: Bool = false,
   earlier: Rehearsal? = none,  // which the hints come from
 ) {
@@ -44,7 +46,7 @@ pub view OutlineFields(
 
   fn add_row() {
     if @is_full { return }
-    id = Random.below(1 << 50)
+    id = random_id()
     add_section(edit @outline, id)
     Window.focus("section-{id}")
   }
@@ -102,7 +104,7 @@ pub view OutlineFields(
         "{@total} min in all"
       </output>
     </div>
-    if is_open and not is_fixed {
+    if is_open and purpose is :update {
       <p class="muted">
         "The stopwatch can't be started while the talk is open, since a listener's report would fix the times as you spoke. Close the talk first, and you can start it."
       </p>

@@ -31,6 +31,12 @@ pub view UnsavedTimesNotice(on.discard) {
   </div>
 }
 
+pub view FixedOutlineNotice() {
+  <p class="alert warning" role="status">
+    "Listeners have marked this outline, so it's fixed. You can keep this title and these sections, with the times that you took, as a new draft."
+  </p>
+}
+
 // Says what has been saved from elsewhere since the run began.
 pub view ChangesSinceRun(run: TimedRun, saved: Typed, is_fixed: Bool) {
   live replaced = run.would_replace(saved)

@@ -15,7 +15,7 @@ import ./findings_view { FindingsView }
 import ./next_step { NextStep }
 import ./run_notices { UnsavedRunNotice }
 import ./talk_parts { SectionList, TalkHeader }
-import ./timing { ForgetOnceSaved, timing_of }
+import ./timing { WithTiming }
 
 pub view SpeakerView(talk: Talk, report_count: Int) {
   live standing = Standing {
@@ -25,9 +25,7 @@ pub view SpeakerView(talk: Talk, report_count: Int) {
   }
 
   live is_finished = talk.stage is :closed and @standing.has_enough_reports
-  live timing = timing_of(talk.id)
 
-  if @timing.run_id is some(run_id) { <ForgetOnceSaved run_id={run_id} timing={@timing}/> }
   <TalkHeader talk={talk}>
     <div class="row">
       if @is_finished { <CompareLink id={talk.id}/> }
@@ -39,22 +37,26 @@ pub view SpeakerView(talk: Talk, report_count: Int) {
       <DeleteButton standing={@standing}/>
     </div>
   </TalkHeader>
-  if @timing.is_pending { <UnsavedRunNotice talk_id={talk.id}/> }
-  if @is_finished {
-    <Results talk={talk}/>
-  } else {
-    <div class="with-aside">
-      <NextStep
-        standing={@standing}
-        report_count={report_count}
-        has_unsaved_run={@timing.is_pending}
-      />
-      <div class="stack">
-        <h2>"Sections"</h2>
-        <SectionList sections={talk.outline.sections}/>
-      </div>
-    </div>
-  }
+  <WithTiming talk_id={talk.id}>
+    view content(timing) {
+      if timing.is_pending { <UnsavedRunNotice talk_id={talk.id}/> }
+      if @is_finished {
+        <Results talk={talk}/>
+      } else {
+        <div class="with-aside">
+          <NextStep
+            standing={@standing}
+            report_count={report_count}
+            has_unsaved_run={timing.is_pending}
+          />
+          <div class="stack">
+            <h2>"Sections"</h2>
+            <SectionList sections={talk.outline.sections}/>
+          </div>
+        </div>
+      }
+    }
+  </WithTiming>
 }
 
 view Results(talk: Talk) {

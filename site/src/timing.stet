@@ -6,9 +6,15 @@ import widgets/toasts
 import ../../share/outline { Outline, SectionMinutes }
 import ../../src/talks
 import ./earlier_release { leftovers_at }
+import ./ids { random_id }
+import ./purpose { Purpose }
 import ./stopwatch { Presses, Stopwatch }
 import ./timed_run { RunStage, TimedRun }
 import ./typed_outline { Typed, fill, typed_in }
+
+// This stands in for a new talk's id in its form's key. Any text would have done, but devices have
+// stored it with what was typed, which is only put back in a form that has the same key.
+const new_talk_key = "1"
 
 // The timing of one talk, or of a new one if there's no id. It's the same in every tab, and is kept
 // until its times are saved or discarded, since losing it would mean giving the talk again.
@@ -23,9 +29,11 @@ pub helper timing_of(talk_id: Str?) {
   pub live is_pending = @stage is not none
   pub live has_unsaved_times = @stage is some(:timed | :timing_again(_))
 
-  // This ends the form's key and its draft's name. So every tab's form starts afresh from a run,
-  // and typing that was done without it can't be put back in its place.
-  pub live suffix = if @run_id is some(id) { " of run {id}" } else { "" }
+  // The form's key and its draft's name both have the run's id. So every tab's form starts afresh
+  // from a run, and typing that was done without it can't be put back in its place.
+  live of_run = if @run_id is some(id) { " of run {id}" } else { "" }
+  pub live form_key = "{talk_id else new_talk_key}{@of_run}"
+  pub live draft_name = "outline{@of_run}"
 
   // The run that the stopwatch shows over a form.
   pub fn run_in(outline: Draft<Outline>, saved: Typed) -> TimedRun? {
@@ -49,8 +57,17 @@ pub helper timing_of(talk_id: Str?) {
   }
 }
 
+// Screens get their timing from this, and not from `timing_of`, so that a saved run is always
+// ended.
+pub view WithTiming(talk_id: Str?, content: view(timing_of)) {
+  live timing = timing_of(talk_id)
+
+  if @timing.run_id is some(run_id) { <ForgetOnceSaved run_id={run_id} timing={@timing}/> }
+  content(@timing)
+}
+
 // Ends a run once the server has it, since the page that saved it may not have stayed to hear that.
-pub view ForgetOnceSaved(run_id: Int, timing: timing_of) {
+view ForgetOnceSaved(run_id: Int, timing: timing_of) {
   live is_saved = Server.talks.is_run_saved(run_id)
 
   task forget {
@@ -68,7 +85,7 @@ pub view TimingButton(outline: Draft<Outline>, saved: Typed, timing: timing_of, 
     on.click={
       presses = Presses { started: Clock.now() }
       run = TimedRun(
-        Random.below(1 << 50),
+        random_id(),
         saved,
         typed_in(outline),
         presses,
@@ -87,9 +104,9 @@ pub view TimingButton(outline: Draft<Outline>, saved: Typed, timing: timing_of, 
 // This goes outside the form, which starts afresh under it as a run begins or is discarded.
 pub view RunningStopwatch(
   edit outline: Draft<Outline>,
-  saved: Typed,
   timing: timing_of,
-  is_fixed: Bool = false,
+  saved: Typed = Typed {},
+  purpose: Purpose = :add,
 ) {
   live shown = timing.run_in(@outline, saved)
 
@@ -97,7 +114,7 @@ pub view RunningStopwatch(
     if not timing.set(run.finished(lengths)) { return }
     Window.focus("sections")
     toasts.show(
-      if is_fixed {
+      if purpose is :keep_a_copy {
         "The outline is fixed now, but you can keep these times as a new draft."
       } else {
         "The times are filled in. Save to keep them."
@@ -111,7 +128,7 @@ pub view RunningStopwatch(
       timing.set(earlier)
     } else {
       // With a fixed outline, the editor goes too.
-      if not timing.set(none) or is_fixed { return }
+      if not timing.set(none) or purpose is :keep_a_copy { return }
       typed = run.over(saved)
       await next_draw()
       fill(edit @outline, typed)
