@@ -1,9 +1,9 @@
 // Two finished rehearsals, side by side. All of it is worked out from their outlines and findings,
 // so it tells the speaker nothing that those don't.
-import ./costs { Cost, cost_of, size_of }
+import ./costs { Cost, cost_of }
 import ./findings { Findings, SectionFindings }
+import ./groups { Group }
 import ./outline { Outline, Section }
-import ./report { Background }
 
 // `number` is its place in its series.
 pub data Rehearsal { number: Int, outline: Outline, found: Findings }
@@ -16,8 +16,8 @@ pub fn Rehearsal.section(self, position: Size) -> SectionFindings {
 
 pub data Comparison { earlier: Rehearsal, later: Rehearsal }
 
-pub fn Comparison.offers(self, group: Background) -> Bool {
-  size_of(@earlier.found, group) is not none and size_of(@later.found, group) is not none
+pub fn Comparison.offers(self, group: Group) -> Bool {
+  group.curve_in(@earlier.found) is not none and group.curve_in(@later.found) is not none
 }
 
 // A section's position in each rehearsal that has it.
@@ -88,7 +88,7 @@ spec fn have_own_ids(sections: [Section]) -> Bool {
 pub data Figures { cost: Cost, listeners_lost: Int? = none }
 
 // A side is none if that rehearsal doesn't have the section.
-pub data Row {
+pub data ComparisonRow {
   section: Pairing?,  // none for the whole talk
   title: Text,
   earlier: Figures?,
@@ -96,18 +96,18 @@ pub data Row {
 }
 
 // The costs are already rounded, so the row adds up as it's shown.
-pub fn Row.change(self) -> Cost? { (try @later).cost - (try @earlier).cost }
+pub fn ComparisonRow.change(self) -> Cost? { (try @later).cost - (try @earlier).cost }
 
-fn Rehearsal.figures(self, position: Size?, group: Background?) -> Figures? {
+fn Rehearsal.figures(self, position: Size?, group: Group) -> Figures? {
   section = @section(try position)
   Figures {
     cost: cost_of(@found, [section], group),
-    listeners_lost: if group is none { section.listeners_lost } else { none },
+    listeners_lost: if group is :everyone { section.listeners_lost } else { none },
   }
 }
 
-// The table for everyone, or for a group that's offered.
-pub fn Comparison.rows(self, group: Background?) -> List<Row> {
+// The table for a group that's offered, as everyone always is.
+pub fn Comparison.rows(self, group: Group) -> List<ComparisonRow> {
   spec pairs = pair_up(@earlier.outline.sections, @later.outline.sections)
   claim result.size == pairs.size + 1 and result[pairs.size].section is none
   claim every i, pair in pairs {
@@ -117,7 +117,7 @@ pub fn Comparison.rows(self, group: Background?) -> List<Row> {
   }
 
   (before, after) = (@earlier.outline.sections, @later.outline.sections)
-  var rows = pair_up(before, after).map(pair => Row {
+  var rows = pair_up(before, after).map(pair => ComparisonRow {
     section: pair,
     title: match (pair.earlier, pair.later) {
       (_, some(position)) => after[position].title
@@ -128,7 +128,7 @@ pub fn Comparison.rows(self, group: Background?) -> List<Row> {
     later: @later.figures(pair.later, group),
   })
 
-  rows.push(Row {
+  rows.push(ComparisonRow {
     section: none,
     title: "Whole talk",
     earlier: Figures { cost: cost_of(@earlier.found, @earlier.found.ranking, group) },

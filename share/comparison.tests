@@ -1,6 +1,6 @@
 import ./findings { first_audience, second_audience }
 import ./outline { Sections, Title, outline_with_twins, reworked_outline, sample_outline }
-import ./report { Report }
+import ./report { Background, Report }
 import ./stretches { Minute, Stretch }
 
 fn rehearsal(outline: Outline, reports: [Report]) -> Rehearsal {
@@ -17,16 +17,17 @@ fn against_first(reports: [Report]) -> Comparison {
 test "a group is offered only if both rehearsals draw its curve" {
   var reports = second_audience()
   both = against_first(reports)
-  expect both.offers(:specialist) and both.offers(:outsider)
+  expect both.offers(:specialists) and both.offers(:outsiders)
 
   reports[1].background = :outsider
   lone = against_first(reports)
-  expect not lone.offers(:specialist) and not lone.offers(:outsider)
-  expect not (Comparison { earlier: lone.later, later: lone.earlier }).offers(:outsider)
-  expect lone.rows(none) == both.rows(none)
+  expect not lone.offers(:specialists) and not lone.offers(:outsiders)
+  expect not (Comparison { earlier: lone.later, later: lone.earlier }).offers(:outsiders)
+  expect lone.rows(:everyone) == both.rows(:everyone)
 
   reports[0].background = :outsider
-  expect not against_first(reports).offers(:specialist) and against_first(reports).offers(:outsider)
+  expect not against_first(reports).offers(:specialists)
+    and against_first(reports).offers(:outsiders)
 }
 
 test "old sections that share an id still have a row each" {
@@ -74,23 +75,26 @@ fn Given.finished(self, name: Str) -> Rehearsal {
   rehearsal(Outline { ..sample_outline(), sections: Sections(sections) }, @reports())
 }
 
-// With no id, it's for the whole talk.
-fn Given.plain_figures(self, id: Int?, group: Background?) -> Figures? {
+// With no id it's for the whole talk, and with no background it's for everyone.
+fn Given.plain_figures(self, id: Int?, background: Background?) -> Figures? {
   ids = @ids()
   if id is some(wanted) and not ids.has(wanted) { return none }
-  reports = @reports().filter(report => group is none or report.background == group)
+  reports = @reports().filter(report => background is none or report.background == background)
   lost = reports.flat_map(it => it.stretches).filter(it => id is none or ids[it.from / 2] == id)
   hundredths = 100 * lost.sum(it => it.to - it.from) / reports.size
   Figures {
     cost: Cost.units(hundredths / 10 + (if hundredths % 10 >= 5 { 1 } else { 0 })),
-    listeners_lost: if id is none or group is not none { none } else { lost.size },
+    listeners_lost: if id is none or background is not none { none } else { lost.size },
   }
 }
 
 test "the table agrees with a count of the listeners' minutes" (first: Given, second: Given) {
   compared = Comparison { earlier: first.finished("Old"), later: second.finished("New") }
-  for group in [none, some(Background.specialist), some(Background.outsider)] {
-    if group is some(background) and not compared.offers(background) { continue }
+  groups: List<(Group, Background?)> = [
+    (:everyone, none), (:specialists, :specialist), (:outsiders, :outsider),
+  ]
+  for (group, background) in groups {
+    if background is not none and not compared.offers(group) { continue }
     var listed: List<(Text, Int?)> = second.ids().map(id => (Text("New {id}"), some(id)))
     for id in first.ids() {
       if not second.ids().has(id) { listed.push(("Old {id}", id)) }
@@ -98,7 +102,11 @@ test "the table agrees with a count of the listeners' minutes" (first: Given, se
 
     listed.push(("Whole talk", none))
     expect compared.rows(group).map(row => (row.title, row.earlier, row.later)) == listed.map(
-      ((title, id)) => (title, first.plain_figures(id, group), second.plain_figures(id, group))
+      ((title, id)) => (
+        title,
+        first.plain_figures(id, background),
+        second.plain_figures(id, background),
+      )
     )
   }
 }

@@ -1,7 +1,7 @@
 // What a section cost each listener, which can be compared between audiences of different sizes.
-// These go by the findings alone. Wherever a `group` is none, it means everyone.
+// These go by the findings alone.
 import ./findings { Findings, SectionFindings }
-import ./report { Background }
+import ./groups { Group }
 
 // Minutes missed for each listener.
 pub type Cost = Decimal(1)
@@ -18,28 +18,15 @@ fn cost_each(minutes: Int, listeners: Int) -> Cost {
   Cost.units((20 * minutes + listeners) / (2 * listeners))
 }
 
-// Returns none unless the findings draw that group's curve.
-pub fn size_of(found: Findings, group: Background?) -> Int? {
-  size = match group {
-    none => found.everyone.listeners
-    some(:specialist) => (try found.groups).specialists.listeners
-    some(:outsider) => (try found.groups).outsiders.listeners
-  }
-
-  if size > 0 { size } else { none }
-}
-
-fn minutes_missed(section: SectionFindings, group: Background?) -> Int {
-  background = group else return section.minutes_missed
-  of_outsiders = section.outsider_minutes else panic("a group that has a curve has its minutes")
-  if background is :outsider { of_outsiders } else { section.minutes_missed - of_outsiders }
-}
-
 // What some sections cost together, which is rounded only once.
-pub fn cost_of(found: Findings, sections: [SectionFindings], group: Background? = none) -> Cost {
+pub fn cost_of(found: Findings, sections: [SectionFindings], group: Group = :everyone) -> Cost {
   spec all = sections.sum(section => section.minutes_missed)
-  claim if group is none { is_rounded(result, all, found.everyone.listeners) }
+  claim if group is :everyone { is_rounded(result, all, found.everyone.listeners) }
 
-  listeners = size_of(found, group) else panic("only a group that has a curve is asked about")
-  cost_each(sections.sum(section => minutes_missed(section, group)), listeners)
+  curve = group.curve_in(found) else panic("only a group that has a curve is asked about")
+  minutes = sections.sum(section => {
+    group.minutes_missed(section) else panic("a group that has a curve has its minutes")
+  })
+
+  cost_each(minutes, curve.listeners)
 }

@@ -1,14 +1,14 @@
 .chart { display: grid; grid-template-columns: auto minmax(0, 1fr); column-gap: .5rem }
 
-.everyone { --series: var(--everyone) }
-.specialists { --series: var(--specialists) }
-.outsiders { --series: var(--outsiders) }
+.everyone { --group: var(--everyone) }
+.specialists { --group: var(--specialists) }
+.outsiders { --group: var(--outsiders) }
 
 .legend { grid-column: 1 / -1; display: flex; flex-wrap: wrap; gap: .25rem 1.5rem; margin-bottom: 1.1rem }
 .legend p { flex: 1 1 12rem; min-width: 0; max-width: none; margin: 0; overflow: hidden; text-overflow: ellipsis; white-space: nowrap }
 .legend ul { display: flex; flex-wrap: wrap; gap: .25rem 1rem; margin: 0; padding: 0; list-style: none }
 .legend li { display: flex; align-items: center; gap: .4rem; margin: 0; white-space: nowrap }
-.legend li::before { content: ""; width: 1.3rem; border-top: 3px solid var(--series) }
+.legend li::before { content: ""; width: 1.3rem; border-top: 3px solid var(--group) }
 .legend .outsiders::before { border-top-style: dashed }
 .legend .everyone::before { height: .8rem; border-top-width: 2px; background: var(--followed) }
 .legend b { min-width: 2.4em; font-variant-numeric: tabular-nums }
@@ -34,7 +34,7 @@ path { vector-effect: non-scaling-stroke }
 .charged { fill: var(--lost); opacity: .38 }
 .rule { stroke: var(--foreground); opacity: .1; shape-rendering: crispEdges }
 .cursor { fill: var(--foreground); opacity: .1 }
-.curve { fill: none; stroke: var(--series); stroke-width: 2.5; stroke-linejoin: round }
+.curve { fill: none; stroke: var(--group); stroke-width: 2.5; stroke-linejoin: round }
 .curve.everyone { stroke-width: 1.5 }
 .curve.outsiders { stroke-dasharray: 7 4 }
 

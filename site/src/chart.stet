@@ -1,33 +1,9 @@
 // The share of the audience that was still following, through the talk.
 import ../../share/findings { Curve, Findings, SectionFindings }
+import ../../share/groups { GroupCurve, curves_of }
 import ../../share/outline { Section, length_of, section_at, start_of }
 import ./label_room { rooms_at }
-
-pub table Series | label: Str    | class: Literal {
-  everyone       | "Everyone"    | "everyone"
-  specialists    | "Specialists" | "specialists"
-  outsiders      | "Outsiders"   | "outsiders"
-}
-
-pub data Line { key series: Series, curve: Curve }
-
-// The curves that there are to draw, with everyone's first.
-pub fn lines_of(found: Findings) -> List<Line> {
-  var lines: List<Line> = [Line { series: :everyone, curve: found.everyone }]
-  if found.groups is some(groups) {
-    lines.push(Line { series: :specialists, curve: groups.specialists })
-    lines.push(Line { series: :outsiders, curve: groups.outsiders })
-  }
-
-  lines.filter(line => line.curve.listeners > 0)
-}
-
-// Rounds to the nearest whole percent.
-pub fn percent(part: Int, whole: Int) -> Int { (200 * part + whole) / (2 * whole) }
-
-pub fn average_percent(curve: Curve) -> Int {
-  percent(curve.following.sum(), curve.listeners * curve.following.size)
-}
+import ./percents { average_percent, percent }
 
 // In the drawing, x is in minutes, and y is the percentage that was lost, which grows downward.
 fn height_of(following: Int, listeners: Int) -> Int { 100 - percent(following, listeners) }
@@ -67,13 +43,13 @@ pub view Chart(
   shared_scale: Int? = none,
   on.choose: Size,
 ) {
-  live lines = lines_of(found)
+  live curves = curves_of(found)
   live length = length_of(sections)
   live width = 100.0 * F64(@length) / F64(shared_scale else @length)
   var pointed: Int? = none
 
   <div class="chart">
-    <Legend sections={sections} lines={@lines} minute={@pointed}/>
+    <Legend sections={sections} curves={@curves} minute={@pointed}/>
     <div class="scale" aria-hidden="true">
       for share in [100, 75, 50, 25, 0] { <span>"{share}%"</span> }
     </div>
@@ -87,7 +63,7 @@ pub view Chart(
     >
       <Plot
         sections={sections}
-        lines={@lines}
+        curves={@curves}
         shaded={shaded}
         is_tinted={shared_scale is not none}
         minute={@pointed}
@@ -116,7 +92,7 @@ pub view Chart(
 }
 
 // Gives each curve's value in the minute that's pointed at, or else its average.
-view Legend(sections: [Section], lines: [Line], minute: Int?) {
+view Legend(sections: [Section], curves: [GroupCurve], minute: Int?) {
   <div class="legend" aria-live="polite">
     <p class="muted">
       if minute is some(at) and section_at(sections, at) is some(position) {
@@ -126,10 +102,10 @@ view Legend(sections: [Section], lines: [Line], minute: Int?) {
       }
     </p>
     <ul>
-      for line in lines {
-        curve = line.curve
-        <li class={line.series.class}>
-          "{line.series.label} ({curve.listeners}) "
+      for drawn in curves {
+        curve = drawn.curve
+        <li class={drawn.group.name}>
+          "{drawn.group.label} ({curve.listeners}) "
           <b>
             match minute {
               some(at) => "{percent(curve.following[at], curve.listeners)}%"
@@ -144,13 +120,13 @@ view Legend(sections: [Section], lines: [Line], minute: Int?) {
 
 view Plot(
   sections: [Section],
-  lines: [Line],
+  curves: [GroupCurve],
   shaded: SectionFindings?,
   is_tinted: Bool,
   minute: Int?,
 ) {
   live length = length_of(sections)
-  live everyone = lines[0].curve
+  live everyone = curves[0].curve
 
   <svg
     viewBox="0 0 {@length} 100"
@@ -172,8 +148,8 @@ view Plot(
       <path class="rule boundary" d="M{start_of(sections, position)} 0V100"/>
     }
     if minute is some(at) { <rect class="cursor" x={at} y="0" width="1" height="100"/> }
-    for line in lines {
-      <path class="curve {line.series.class}" d={steps(line.curve)}/>
+    for drawn in curves {
+      <path class="curve {drawn.group.name}" d={steps(drawn.curve)}/>
     }
   </svg>
 }

@@ -1,22 +1,22 @@
 // What each section cost in two rehearsals.
 import fields
 import extra/data_table
-import ../../share/comparison { Comparison, Figures, Pairing, Rehearsal, Row }
+import ../../share/comparison { Comparison, ComparisonRow, Figures, Pairing, Rehearsal }
 import ../../share/costs { Cost }
-import ../../share/report { Background }
+import ../../share/groups { Group }
 import ./group_switch { GroupSwitch }
 
-// The cells are drawn from the comparison's row at this position.
-data Line { position: Size, title: Text }
+// What the data table holds. Its cells are drawn from the comparison's row at this position.
+data RowLabel { position: Size, title: Text }
 
-Line is fields.Fields
+RowLabel is fields.Fields
 
 // `chosen` is the section that's shaded in the charts.
-pub view ComparisonTable(compared: Comparison, chosen: Pairing?, on.choose: Row) {
-  var group: Background? = none
+pub view ComparisonTable(compared: Comparison, chosen: Pairing?, on.choose: ComparisonRow) {
+  var group = Group.everyone
   live rows = compared.rows(@group)
-  live lines =
-    List.filled_by(@rows.size, position => Line { position, title: @rows[position].title })
+  live labels =
+    List.filled_by(@rows.size, position => RowLabel { position, title: @rows[position].title })
   live columns = [
     data_table.column("title", "Section", sortable: false, cell_class: "wrap"),
     data_table.column("earlier", "Earlier", numeric: true, has_data: false),
@@ -24,24 +24,24 @@ pub view ComparisonTable(compared: Comparison, chosen: Pairing?, on.choose: Row)
     data_table.column("change", "Change", numeric: true, has_data: false),
   ]
 
-  live table = data_table.table(@lines, line => "{line.position}", @columns, is_paged: false)
+  live table = data_table.table(@labels, label => "{label.position}", @columns, is_paged: false)
 
   <div class="stack costs">
     <hgroup>
       <h2>"What each section cost"</h2>
       <p>
-        "A cost is the minutes charged to a section, divided by the number of "
-        if @group is some(background) {
-          "{background.name}s. Only theirs are counted."
+        "A cost is the minutes charged to a section, divided by the number of {@group.members}. "
+        if @group is :everyone {
+          "Under it is how many got lost there."
         } else {
-          "listeners. Under it is how many got lost there."
+          "Only theirs are counted."
         }
       </p>
     </hgroup>
     <GroupSwitch compared={compared} group={edit @group}/>
     <data_table.Table table={@table} label="Costs" cards={false} class="comparison">
-      view cell(line, field) {
-        row = @rows.get(line.position) else return
+      view cell(label, field) {
+        row = @rows.get(label.position) else return
         match field {
           "earlier" => <CostCell
             figures={row.earlier}
@@ -63,7 +63,7 @@ fn signed(change: Cost) -> Text {
   "{sign}{change.abs()}"
 }
 
-view TitleCell(row: Row, is_chosen: Bool, on.click) {
+view TitleCell(row: ComparisonRow, is_chosen: Bool, on.click) {
   if row.section is none {
     <b>{row.title}</b>
   } else {

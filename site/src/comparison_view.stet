@@ -1,14 +1,15 @@
 // Two rehearsals' charts, and the table of what changed. It gives no verdict.
 import locale
-import ../../share/comparison { Comparison, Rehearsal, Row }
-import ./chart { Chart, average_percent }
+import ../../share/comparison { Comparison, ComparisonRow, Rehearsal }
+import ./chart { Chart }
 import ./comparison_table { ComparisonTable }
-import ./findings_view { Cost }
+import ./findings_view { ShadingCaption }
+import ./percents { average_percent }
 
 pub view ComparisonView(compared: Comparison) {
-  live rows = compared.rows(none)
+  live rows = compared.rows(:everyone)
   live scale = max(compared.earlier.outline.length(), compared.later.outline.length())
-  var chosen: Row? = none
+  var chosen: ComparisonRow? = none
 
   <div id="charts" class="stack">
     <RehearsalChart
@@ -67,7 +68,7 @@ view RehearsalChart(
     />
     <figcaption role="status">
       if @shaded is some(section) {
-        <Cost
+        <ShadingCaption
           title={@outline.sections[section.position].title}
           section={section}
           listeners={@everyone.listeners}

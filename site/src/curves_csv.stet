@@ -1,18 +1,18 @@
 // The curves as a table, for a speaker who'd rather plot them in their own way.
 import csv
 import ../../share/findings { Findings }
+import ../../share/groups { curves_of }
 import ../../share/outline { Section, section_at }
-import ./chart { lines_of }
 
 // Has a row for each minute. It gives counts and not shares, so that nothing is rounded.
 pub fn curves_csv(sections: [Section], found: Findings) -> Text {
-  lines = lines_of(found)
+  curves = curves_of(found)
   var sheet = csv.Writer.for_people(',', [:general, :words])
   sheet.write_cell("minute")
   sheet.write_cell("section")
-  for line in lines {
-    sheet.write_cell("{line.series.name}_following")
-    sheet.write_cell("{line.series.name}_total")
+  for drawn in curves {
+    sheet.write_cell("{drawn.group.name}_following")
+    sheet.write_cell("{drawn.group.name}_total")
   }
 
   sheet.end_row()
@@ -20,9 +20,9 @@ pub fn curves_csv(sections: [Section], found: Findings) -> Text {
     position = section_at(sections, minute) else panic("the curves are as long as the talk")
     sheet.write_cell("{minute}")
     sheet.write_cell(sections[position].title)
-    for line in lines {
-      sheet.write_cell("{line.curve.following[minute]}")
-      sheet.write_cell("{line.curve.listeners}")
+    for drawn in curves {
+      sheet.write_cell("{drawn.curve.following[minute]}")
+      sheet.write_cell("{drawn.curve.listeners}")
     }
 
     sheet.end_row()

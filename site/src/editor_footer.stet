@@ -5,7 +5,12 @@ import ./timing { timing_of }
 import ./typed_outline { Typed }
 
 // `on.leave` is called once the speaker has given up their typing and their run.
-pub view EditorFooter(timing: timing_of, saved: Typed = Typed {}, purpose: Purpose = :add, on.leave) {
+pub view EditorFooter(
+  timing: timing_of,
+  saved: Typed = Typed {},
+  purpose: Purpose = :add,
+  on.leave,
+) {
   live is_fixed = purpose is :keep_a_copy
 
   fn leave() {

@@ -3,8 +3,9 @@ import browser
 import icons { Icon }
 import ../../share/findings { Findings, SectionFindings }
 import ../../share/outline { Section }
-import ./chart { Chart, average_percent, percent }
+import ./chart { Chart }
 import ./curves_csv { curves_csv }
+import ./percents { average_percent, percent }
 import ./ranking { Ranking, Recoveries }
 
 pub view FindingsView(sections: [Section], found: Findings) {
@@ -32,7 +33,7 @@ pub view FindingsView(sections: [Section], found: Findings) {
     <Chart sections={sections} found={found} shaded={@shaded} on.choose={@chosen = value}/>
     <figcaption role="status">
       if @shaded is some(section) {
-        <Cost
+        <ShadingCaption
           title={sections[section.position].title}
           section={section}
           listeners={found.everyone.listeners}
@@ -97,7 +98,8 @@ view Summary(found: Findings) {
   </dl>
 }
 
-pub view Cost(title: Str, section: SectionFindings, listeners: Int) {
+// Says what the section that's shaded in a chart cost.
+pub view ShadingCaption(title: Str, section: SectionFindings, listeners: Int) {
   if section.listeners_lost == 0 {
     "Nobody got lost in “{title}”."
   } else {

@@ -2,18 +2,19 @@
 import fields
 import extra/data_table
 import ../../share/findings { Findings, SectionFindings }
+import ../../share/groups { Group, subgroups }
 import ../../share/outline { Section }
-import ./chart { percent }
+import ./percents { percent }
 import ./talk_parts { time_span }
 
-data Row { position: Size, title: Text, minutes_missed: Int, listeners_lost: Int }
+data RankingRow { position: Size, title: Text, minutes_missed: Int, listeners_lost: Int }
 
-Row is fields.Fields
+RankingRow is fields.Fields
 
 // `chosen` is the section that's shaded in the chart.
 pub view Ranking(sections: [Section], found: Findings, chosen: Size?, on.choose: Size) {
   live costly = found.ranking.filter(section => section.minutes_missed > 0)
-  live rows = @costly.map(section => Row {
+  live rows = @costly.map(section => RankingRow {
     position: section.position,
     title: sections[section.position].title,
     minutes_missed: section.minutes_missed,
@@ -51,8 +52,9 @@ pub view Ranking(sections: [Section], found: Findings, chosen: Size?, on.choose:
   </data_table.Table>
   if found.groups is not none and not @costly.is_empty() {
     <p class="key muted">
-      <span class="specialists">"Missed by specialists"</span>
-      <span class="outsiders">"Missed by outsiders"</span>
+      for group in subgroups {
+        <span class={group.members}>"Missed by {group.members}"</span>
+      }
     </p>
   }
 }
@@ -72,34 +74,35 @@ view SectionCell(sections: [Section], section: SectionFindings, is_chosen: Bool,
   </div>
 }
 
+data BarPart { key group: Group, minutes: Int }
+
 // The bar is split between the groups, if those are shown.
 view CostBar(section: SectionFindings, most: Int) {
+  live split =
+    subgroups.filter_map(group => BarPart { group, minutes: try group.minutes_missed(section) })
+  live parts: List<BarPart> = if @split.is_empty() {
+    [BarPart { group: :everyone, minutes: section.minutes_missed }]
+  } else {
+    @split
+  }
+
   <div class="cost">
     <span class="track">
-      if section.outsider_minutes is some(of_outsiders) {
-        <BarPart group="specialists" minutes={section.minutes_missed - of_outsiders} most={most}/>
-        <BarPart group="outsiders" minutes={of_outsiders} most={most}/>
-      } else {
-        <BarPart group="listeners" minutes={section.minutes_missed} most={most}/>
+      for part in @parts if part.minutes > 0 {
+        <span
+          class={part.group.members}
+          style.width="{percent(part.minutes, most)}%"
+          role="img"
+          aria-label="{part.minutes} min missed by {part.group.members}"
+        ></span>
       }
     </span>
     <b>"{section.minutes_missed}"</b>
   </div>
-  if section.outsider_minutes is some(of_outsiders) {
+  if not @split.is_empty() {
     <small class="split muted">
-      "{section.minutes_missed - of_outsiders} by specialists, {of_outsiders} by outsiders"
+      {@split.map(part => "{part.minutes} by {part.group.members}").join(", ")}
     </small>
-  }
-}
-
-view BarPart(group: Literal, minutes: Int, most: Int) {
-  if minutes > 0 {
-    <span
-      class={group}
-      style.width="{percent(minutes, most)}%"
-      role="img"
-      aria-label="{minutes} min missed by {group}"
-    ></span>
   }
 }
 
