@@ -4,7 +4,7 @@ import server/backend { User }
 import ../share/findings
 import ./comparisons
 import ./results
-import ./state { Absence, ReportKey, SavedReport, State, Talk }
+import ./state { Absence, TalkAndListener, SavedReport, State, Talk }
 import ./talks
 
 // A refusal can give a secret away too.
@@ -122,8 +122,12 @@ pub fn talk_hides_new_rehearsal(
 }
 
 // A talk looks the same to everyone else once someone is recorded as not having been at any talk.
-pub fn talk_hides_absences(edit db: State, user: User, id: Text, key: ReportKey) -> ProofOnly<Bool>
-    fails nothing {
+pub fn talk_hides_absences(
+  edit db: State,
+  user: User,
+  id: Text,
+  key: TalkAndListener,
+) -> ProofOnly<Bool> fails nothing {
   claim result
 
   if key.1 == user.id { return proof_only(true) }

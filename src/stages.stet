@@ -4,7 +4,7 @@ import server/backend { User }
 import ../share/quotas { max_open_talks_each }
 import ../share/report { min_reports }
 import ./access
-import ./state { ReportKey, Stage, State, Talk }
+import ./state { TalkAndListener, Stage, State, Talk }
 
 // What a speaker goes by when they decide. If it has changed since their screen was drawn, they're
 // asked to look again.
@@ -76,12 +76,12 @@ export mutation delete(user: User, edit db: State, seen: Seen<Standing>) {
   }
 
   // No other talk loses a report.
-  claim every key: ReportKey {
+  claim every key: TalkAndListener {
     key.0 == seen.value.id or identical(db.reports.row(key), (old db).reports.row(key))
   }
 
   // Nor does one come back for someone who cleared it away.
-  claim every key: ReportKey {
+  claim every key: TalkAndListener {
     key.0 == seen.value.id or db.absences.row(key) == (old db).absences.row(key)
   }
 

@@ -1,5 +1,7 @@
 // What the server saves, and the rules that it follows. Rows are held in memory, and each change is
 // synced to a log on disk before the reply is sent.
+part rules
+
 import server/members
 import server/private_rows { Private }
 import server/saved_state
@@ -54,8 +56,8 @@ pub TalkIndexes is store.Indexes<Text, Talk> {
 
 pub type Talks = store.Table<Text, Talk, store.InMemory, TalkIndexes>
 
-// The talk's id and the listener's, so that nobody can have two reports on one talk.
-pub type ReportKey = (Text, Text)
+// The talk's id and the listener's, so that nobody has two reports or two absences on one talk.
+pub type TalkAndListener = (Text, Text)
 
 pub data Submission { report: JoinedReport }
 
@@ -69,8 +71,8 @@ pub spec fn report_in(row: SavedReport) -> Report {
 
 pub data ReportIndexes { listener: store.Index<Text> }
 
-pub ReportIndexes is store.Indexes<ReportKey, SavedReport> {
-  fn add_keys(edit self, _key: ReportKey, report: SavedReport) { @listener.add(report.owner) }
+pub ReportIndexes is store.Indexes<TalkAndListener, SavedReport> {
+  fn add_keys(edit self, _key: TalkAndListener, report: SavedReport) { @listener.add(report.owner) }
 }
 
 // Says that a listener wasn't at a talk. Its key has all that there is to know.
@@ -80,14 +82,15 @@ pub type State {
   // By user id. Show these to others, and not email addresses.
   pub names: store.Table<Text, UserName> = store.Table(),
   pub talks: Talks = store.Table(),  // by id
-  pub reports: store.Table<ReportKey, SavedReport, store.InMemory, ReportIndexes> = store.Table(),
-  pub absences: store.Table<ReportKey, Absence> = store.Table(),
+  pub reports: store.Table<TalkAndListener, SavedReport, store.InMemory, ReportIndexes> =
+    store.Table(),
+  pub absences: store.Table<TalkAndListener, Absence> = store.Table(),
 }
 
 pub fn State.report_count(self, talk_id: Str) -> Int { @reports.count_under(talk_id) }
 
 // A talk's reports, each still closed to all but its owner's Reader.
-pub fn State.rows_on(self, talk_id: Str) -> List<(ReportKey, SavedReport)> {
+pub fn State.rows_on(self, talk_id: Str) -> List<(TalkAndListener, SavedReport)> {
   claim identical(result, @reports.entries().filter(entry => entry.0.0 == talk_id))
   claim result.size == @reports.count_in(:under(talk_id))
 
@@ -144,128 +147,30 @@ pub State is saved_state.Stored {
   // This runs after every change, whichever mutation, job or sign-up made it. If a rule is broken,
   // nothing is saved. state.tests breaks each of them on purpose.
   fn rules(before: State, after: State, edit tx: saved_state.Tx) {
-    // A new table won't compile until it's listed here. Give it a rule, or write `name: _`.
-    State { names, talks, reports, absences } = after
+    // A new table won't compile until it's listed here. Give it its rules in rules.stet.
+    State { names: _, talks: _, reports, absences } = after
 
-    only_own_name = names.all_changes(before.names, (member_id, _, _) => member_id == tx.user_id)
-    tx.guard_rule(
-      "only staff can set someone else's name",
-      only_own_name or tx.role >= Role.staff.rank(),
-    )
+    check_names(before, after, edit tx)
+    check_talk_owners(before.talks, after.talks, edit tx)
+    check_talk_quotas(before.talks, after.talks, edit tx)
+    check_talk_outlines(before, after, edit tx)
+    check_talk_stages(before, after, edit tx)
+    check_reports(before, after, edit tx)
+    check_absences(before, after, edit tx)
 
-    only_own_talks = talks.all_old_rows(before.talks, talk => talk.speaker_id == tx.user_id)
-      and talks.all_new_values(before.talks, talk => talk.speaker_id, id => id == tx.user_id)
-    kept_own_talks = tx.keeps_rule("only its speaker can add or change a talk", only_own_talks)
-    proved require kept_own_talks
+    // What belongs to a talk goes with it. These stay here, since a function only passes its
+    // helpers' `proved require` lines on to the routes if it has some of its own.
+    reports_go_too = all_deleted_talks(before, after, id => reports.count_under(id) == 0)
+    kept_reports_go_too = tx.keeps_rule("deleting a talk deletes its reports", reports_go_too)
+    proved require kept_reports_go_too
 
-    // These test only a talk that's added or opened, so a speaker who is over a quota can cut back.
-    has_room = talks.all_new_values(
-      before.talks,
-      talk => talk.speaker_id,
-      id => talks.count_by(it => it.speaker, id) <= max_talks_each,
-    )
-
-    kept_room = tx.keeps_rule("a speaker can only keep so many talks", has_room)
-    proved require kept_room
-
-    few_are_open = talks.all_new_values(
-      before.talks,
-      talk => talk.stage,
-      stage => stage is not :open
-        or talks.count_by(it => it.open, tx.user_id) <= max_open_talks_each,
-    )
-
-    kept_few_open = tx.keeps_rule("a speaker can only have so many talks open", few_are_open)
-    proved require kept_few_open
-
-    in_own_series = talks.all_changes(before.talks, (id, old_talk, new_talk) => {
-      talk = new_talk else return true
-      if old_talk is some(was) { return talk.begun_by == was.begun_by }
-      talk.begun_by is none or before.talks.count_by(it => it.series, talk.series(id)) > 0
-    })
-
-    kept_series =
-      tx.keeps_rule("a talk only joins a series of its speaker's, and stays in it", in_own_series)
-    proved require kept_series
-
-    ids_differ = talks.all_new_values(
-      before.talks,
-      talk => talk.outline,
-      outline => outline.has_distinct_ids(),
-    )
-    kept_ids_apart = tx.keeps_rule("each of a talk's sections has its own id", ids_differ)
-    proved require kept_ids_apart
-
-    outline_is_fixed = talks.all_changes(before.talks, (id, old_talk, new_talk) => {
-      (some(was), some(now)) = (old_talk, new_talk) else return true
-      before.report_count(id) == 0 or now.outline == was.outline
-    })
-
-    kept_outlines =
-      tx.keeps_rule("an outline doesn't change while it has reports", outline_is_fixed)
-    proved require kept_outlines
-
-    stays_closed = talks.all_changes(before.talks, (id, _, talk) => {
-      not before.is_finished(id) or talk is none or talk?.stage == :closed
-    })
-
-    kept_closed =
-      tx.keeps_rule("a talk that was closed with enough reports never reopens", stays_closed)
-    proved require kept_closed
-
-    // The one exception is that reports go with a talk that's deleted.
-    only_own_reports = reports.all_changes(before.reports, (key, _, report) => {
-      (talk_id, listener_id) = key
-      talk = talks.get(talk_id) else return report is none
-      listener_id == tx.user_id
-        and listener_id != talk.speaker_id
-        and talk.stage is :open
-        and (report is none or report?.owner == listener_id)
-    })
-
-    kept_own_reports = tx.keeps_rule(
-      "only its listener can change a report, and only while someone else's talk is open",
-      only_own_reports,
-    )
-    proved require kept_own_reports
-
-    reports_fit = reports.all_changes(before.reports, (key, _, saved) => {
-      row = saved else return true
-      talks.get(key.0) is some(talk)
-        and row.read(private_rows.read_as(row.owner)) is some(submission)
-        and submission.report.fits_in(talk.outline.length())
-    })
-
-    kept_reports_fit = tx.keeps_rule("every stretch lies within its talk", reports_fit)
-    proved require kept_reports_fit
-
-    none_left_behind = talks.all_changes(
-      before.talks,
-      (id, _, talk) => talk is not none or after.report_count(id) == 0,
-    )
-    kept_none_left = tx.keeps_rule("deleting a talk deletes its reports", none_left_behind)
-    proved require kept_none_left
-
-    // As with reports, the one exception is that they go with a talk that's deleted.
-    only_own_absences = absences.all_changes(before.absences, (key, _, absence) => {
-      (talk_id, listener_id) = key
-      talk = talks.get(talk_id) else return absence is none
-      listener_id == tx.user_id and listener_id != talk.speaker_id
-    })
-
-    kept_own_absences = tx.keeps_rule(
-      "only a listener can say that they weren't at a talk, or undo that",
-      only_own_absences,
-    )
-    proved require kept_own_absences
-
-    no_absences_left = talks.all_changes(
-      before.talks,
-      (id, _, talk) => talk is not none or absences.count_under(id) == 0,
-    )
-
-    kept_no_absences_left =
-      tx.keeps_rule("deleting a talk deletes the record of who wasn't there", no_absences_left)
-    proved require kept_no_absences_left
+    absences_go_too = all_deleted_talks(before, after, id => absences.count_under(id) == 0)
+    kept_absences_go_too =
+      tx.keeps_rule("deleting a talk deletes the record of who wasn't there", absences_go_too)
+    proved require kept_absences_go_too
   }
+}
+
+fn all_deleted_talks(before: State, after: State, passes: fn(Str) -> Bool) -> Bool {
+  after.talks.all_changes(before.talks, (id, _, talk) => talk is not none or passes(id))
 }
