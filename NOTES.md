@@ -27,7 +27,7 @@ Reports
 Talks that someone wasn't at
 - Only the listener themselves can say that they weren't at a talk, undo it, or learn that they said it.
 - A talk that someone has cleared away is in none of their lists until they undo that, or send or change a report on it.
-- Clearing a talk away takes a report back for good if the talk is open, and leaves it to count if the talk is closed. Either way its listener is asked first, and nothing changes if the report has come or changed since their screen was drawn, or the talk has closed or reopened.
+- Clearing a talk away takes a report back for good if the talk is open, and leaves it to count if the talk is closed, even if that reopens. Either way its listener is asked first, and nothing changes if the report has come or changed since their screen was drawn, or the talk has closed or reopened.
 
 Findings
 - Only the speaker sees the curves and the ranking, which name nobody, and only once the talk is finished. Until then they see just how many reports there are.
@@ -58,7 +58,7 @@ Talks and lists
 - "I wasn't there", on a talk's card or screen, clears that one rehearsal away on all the listener's devices. It isn't a report, and saying it twice is the same as once. The talk's screen then says "You said that you weren't there", and "I was there" undoes it.
 
 Reports
-- A report with no stretches says "I followed all of it", and counts toward the five.
+- A report with no stretches says that its listener followed the whole talk, and counts toward the five.
 - A listener can give each stretch a reason, from a fixed list, since free text would give its author away. A joined stretch keeps the earliest reason that was given in it.
 - An unsent report, an unsaved outline or a run is kept on the device through a reload, until its author signs out or their session ends.
 - If the sections change under a listener's unsent marks, or the page can't tell which sections they marked, their report is refused once. Each tab's marks are judged by themselves.
