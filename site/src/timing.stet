@@ -21,6 +21,8 @@ const new_talk_key = "1"
 pub helper timing_of(talk_id: Str?) {
   live editor = if talk_id is some(id) { "talks/{id}/edit" } else { "new" }
   live kept = storage.slot<TimedRun?>("timed outline at {@editor}", none, area: :unsent)
+
+  // These are empty unless an earlier release left a run here, which stands in until one is kept.
   live leftovers = leftovers_at(@editor)
   live stage: RunStage? = if @kept.value is some(run) { run.stage() } else { @leftovers.stage }
 
